@@ -1,0 +1,35 @@
+// A small party that's worked out by hand, for the tests of several modules.
+import ./family { Family, one_family_tree }
+import ./kinship { Kin, Pattern }
+import ./party { Guest, Party, Remark }
+
+//   0 Bo ── 1 Dev ═╤═ 2 Cleo        Bo and Dev are brothers.
+//     │            │
+//   3 Eve        4 Ada ═══ 5 Finn
+pub const sample_solution: List<Size> = [4, 0, 2, 1, 3, 5]
+
+pub fn sample_party() -> Party {
+  pattern = Pattern.iroquois
+  relatives: List<Kin> = [
+    Kin { tie: :parents_sibling(:male), sex: :male },
+    Kin { tie: :cousin(:male, :male), sex: :female },
+  ]
+
+  Party {
+    tree: one_family_tree(Family { newlywed: :female, pattern, outer_parent: :male, relatives }),
+    guests: [
+      Guest { name: "Ada", sex: :female, pattern },
+      Guest { name: "Bo", sex: :male, pattern },
+      Guest { name: "Cleo", sex: :female, pattern },
+      Guest { name: "Dev", sex: :male, pattern },
+      Guest { name: "Eve", sex: :female, pattern },
+      Guest { name: "Finn", sex: :male, pattern },
+    ],
+    remarks: [
+      Remark { speaker: 0, subject: 1, term: :word(:parent, :male) },
+      Remark { speaker: 4, subject: 2, term: :word(:parent, :female) },
+      Remark { speaker: 5, subject: 3, term: :word(:parent_in_law, :male) },
+      Remark { speaker: 5, subject: 0, term: :word(:spouse, :female) },
+    ],
+  }
+}
