@@ -31,6 +31,9 @@ pub fn Family.random(
   outer_parent = Sex.all[rng.below(2)]
   var candidates = invitable(reach, outer_parent), relatives = List<Kin>()
   rng.shuffle(edit candidates)
+
+  // The patterns differ most over cousins, so one of them gets the first invitation.
+  if candidates.find_where(kin => kin.tie is :cousin(_, _)) is some(at) { candidates.swap(0, at) }
   for candidate in candidates {
     newcomers = party_of(candidate).filter(kin => not relatives.has(kin))
     if relatives.size + newcomers.size <= relative_count { relatives.append(newcomers) }
