@@ -1,7 +1,10 @@
-// A small party that's worked out by hand, for the tests of several modules.
+// A small party that's worked out by hand, and ways to play it, for the tests of several modules.
+import random
 import ./family { Family, one_family_tree }
+import ./game { Game }
 import ./kinship { Kin, Pattern }
 import ./party { Guest, Party, Remark }
+import ./puzzle { Puzzle }
 
 //   0 Bo ── 1 Dev ═╤═ 2 Cleo        Bo and Dev are brothers.
 //     │            │
@@ -32,4 +35,19 @@ pub fn sample_party() -> Party {
       Remark { speaker: 5, subject: 0, term: :word(:spouse, :female) },
     ],
   }
+}
+
+pub fn sample_puzzle() -> Puzzle {
+  Puzzle.of(sample_party()) else panic("the sample has one seating")
+}
+
+pub fn sample_game() -> Game { Game.playing(sample_puzzle(), :iroquois, random.new(1)) }
+
+pub fn go_to(edit played: Game, chair: Size) {
+  while played.cursor != chair { played.act(:move(:right)) }
+}
+
+pub fn seat_at(edit played: Game, guest: Size, chair: Size) {
+  go_to(edit played, chair)
+  played.act(:seat(guest))
 }

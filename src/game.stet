@@ -1,0 +1,155 @@
+// The state of play, and what the student can do to it. This module knows nothing about the screen.
+import random { Rng }
+import ./board { Board, Guess }
+import ./generator
+import ./level { Level }
+import ./party { GuestId }
+import ./puzzle { Puzzle }
+import ./tree { ChairId }
+
+pub type Direction = left | right | up | down
+
+// A way to leave the current puzzle behind.
+pub type Departure = quit | start(Level)
+
+pub type Action =
+  | move(Direction)
+  | seat(GuestId)
+  | pencil(GuestId)
+  | clear
+  | undo
+  | next_remark
+  | previous_remark
+  | leave(Departure)
+  | confirm
+  | dismiss
+
+// What the game is telling the student.
+pub type Message =
+  | welcome
+  | remark  // What the selected remark's term means.
+  | unsuitable(GuestId, ChairId)
+  | occupied(GuestId)  // Their chair has no room for a guess.
+  | confirming(Departure)
+  | solved
+
+pub type Game {
+  rng: Rng,
+  pub readonly level: Level,
+  pub readonly puzzle: Puzzle,
+  pub readonly board: Board,
+  history: List<Board> = [],
+  pub readonly cursor: ChairId = 0,
+  pub readonly selected_remark: Size = 0,
+  pub readonly message: Message = :welcome,
+  pub readonly has_quit: Bool = false,
+}
+
+pub fn Game.new(take rng: Rng, level: Level) -> Game {
+  fresh = generator.generate(edit rng, level)
+  Game.playing(fresh, level, rng)
+}
+
+// `rng` makes the puzzles that come after this one.
+pub fn Game.playing(take puzzle: Puzzle, level: Level, take rng: Rng) -> Game {
+  Game { rng, level, board: Board.new(puzzle.party), puzzle }
+}
+
+pub fn Game.is_solved(self) -> Bool { @board.solves(@puzzle) }
+
+pub fn Game.act(edit self, action: Action) {
+  // Any other key withdraws the question, so that a later Enter can't answer it by accident.
+  asked = if @message is :confirming(departure) { some(departure) } else { none }
+  if @message is :confirming(_) | :unsuitable(_, _) | :occupied(_) { @message = :remark }
+
+  match action {
+    :move(direction) => @move(direction)
+    :seat(guest) => @seat(guest)
+    :pencil(guest) => @pencil(guest)
+    :clear => @write(:clear)
+    :undo => @undo()
+    :next_remark => @select_remark(1)
+    :previous_remark => @select_remark(-1)
+    :leave(departure) => if @has_work_to_lose() {
+      @message = :confirming(departure)
+    } else {
+      @leave(departure)
+    }
+    :confirm => if asked is some(departure) {
+      @leave(departure)
+    } else if @is_solved() {
+      @leave(:start(@level.next()))
+    }
+    :dismiss => @message = :remark
+  }
+}
+
+// Left and right follow the chairs' numbers. Up and down go to the nearest chair in that row.
+fn Game.move(edit self, direction: Direction) {
+  chairs = @puzzle.party.tree.chairs
+  here = chairs[@cursor]
+  @cursor = match direction {
+    :left => (@cursor - 1).floor_mod(chairs.size)
+    :right => (@cursor + 1) % chairs.size
+    :up | :down => {
+      generation = here.generation + if direction is :up { -1 } else { 1 }
+      row = @puzzle.party.tree.chairs_where(chair => chairs[chair].generation == generation)
+      row.min_by(chair => (chairs[chair].column - here.column).abs()) else @cursor
+    }
+  }
+}
+
+fn Game.suits_cursor(self, guest: GuestId) -> Bool {
+  @puzzle.party.guests[guest].suits(@puzzle.party.tree.chairs[@cursor])
+}
+
+fn Game.seat(edit self, guest: GuestId) {
+  if @suits_cursor(guest) { @write(:seat(guest)) } else { @message = :unsuitable(guest, @cursor) }
+}
+
+fn Game.pencil(edit self, guest: GuestId) {
+  if not @suits_cursor(guest) {
+    @message = :unsuitable(guest, @cursor)
+  } else if @board.occupant(@cursor) is some(sitter) {
+    @message = :occupied(sitter)
+  } else {
+    @write(:toggle_guess(guest))
+  }
+}
+
+type Change = seat(GuestId) | toggle_guess(GuestId) | clear
+
+// Changes the chair at the cursor, in a way that can be undone. A solved tree stays as it is.
+fn Game.write(edit self, change: Change) {
+  if @is_solved() { return }
+  var draft = @board
+  match change {
+    :seat(guest) => draft.seat(guest, @cursor)
+    :toggle_guess(guest) => draft.toggle_guess(Guess { guest, chair: @cursor })
+    :clear => draft.clear(@cursor)
+  }
+
+  if draft == @board { return }
+  @history.push(replace(edit @board, draft))
+  @message = if @is_solved() { :solved } else { :remark }
+}
+
+fn Game.undo(edit self) {
+  if @is_solved() { return }
+  @board = @history.pop() else return
+  @message = :remark
+}
+
+fn Game.select_remark(edit self, offset: Int) {
+  @selected_remark = (@selected_remark + offset).floor_mod(@puzzle.party.remarks.size)
+  @message = :remark
+}
+
+fn Game.has_work_to_lose(self) -> Bool { not @history.is_empty() and not @is_solved() }
+
+fn Game.leave(edit self, departure: Departure) {
+  match departure {
+    :quit => @has_quit = true
+    :start(chosen) => self = Game.new(@rng, chosen)
+  }
+}
