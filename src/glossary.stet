@@ -1,0 +1,66 @@
+// What each term means, in words. The pieces are put together so that one entry serves both sexes.
+import ./kinship { Pattern, Role, Sex, Term }
+
+// Returns none if the pattern has no such term.
+pub fn meaning(pattern: Pattern, term: Term) -> Text? {
+  match (pattern, term) {
+    (:sudanese, :description(_)) => "just what it says, and nobody else"
+    (:eskimo, :cousin) => "a child of any aunt or uncle"
+    (:iroquois, :cousin) => "a child of one's father's sister or mother's brother"
+    (_, :word(role, sex)) => word_meaning(pattern, role, sex)
+    else => none
+  }
+}
+
+// The names here are for a man. For a woman, `father` holds "mother", and so on.
+fn word_meaning(pattern: Pattern, role: Role, sex: Sex) -> Text? {
+  (father, mother) = (Role.parent.gloss(sex), Role.parent.gloss(sex.opposite()))
+  (brother, sister) = (Role.sibling.gloss(sex), Role.sibling.gloss(sex.opposite()))
+  (son, daughter) = (Role.child.gloss(sex), Role.child.gloss(sex.opposite()))
+  husband = Role.spouse.gloss(sex)
+  (uncle, nephew) = (Role.aunt_or_uncle.gloss(sex), Role.niece_or_nephew.gloss(sex))
+  match (pattern, role) {
+    (_, :spouse) | (:eskimo | :sudanese, :parent | :sibling | :child) =>
+      "only one's own {role.gloss(sex)}"
+    (:sudanese, _) => none
+
+    (:eskimo, :aunt_or_uncle) => "either parent's {brother}, or their {sister}'s {husband}"
+    (:eskimo, :niece_or_nephew) => "the {son} of any sibling, one's own or one's spouse's"
+
+    (:hawaiian, :parent) => "one's {father} or any {uncle}, by blood or marriage"
+    (:hawaiian, :sibling) => "one's {brother} or any {sex.name} cousin"
+    (:hawaiian, :child) => "one's {son} or any {nephew}, by blood or marriage"
+    (:hawaiian, :aunt_or_uncle | :niece_or_nephew) => none
+
+    (:iroquois, :parent) =>
+      "one's {father}, {father}'s {brother} or {mother}'s {sister}'s {husband}"
+    (:iroquois, :sibling) => "one's {brother}, father's brother's {son} or mother's sister's {son}"
+    (:iroquois, :child) =>
+      "one's {son}, or the {son} of a man's brother or a woman's sister (their spouses say so too)"
+    (:iroquois, :aunt_or_uncle) => "one's {mother}'s {brother} or {father}'s {sister}'s {husband}"
+    (:iroquois, :niece_or_nephew) =>
+      "the {son} of a man's sister or a woman's brother (their spouses say so too)"
+
+    (_, :grandparent) => "either parent's {father}"
+    (_, :grandchild) => "any child's {son}"
+    (_, :parent_in_law) => "one's spouse's {father}"
+    (_, :sibling_in_law) => "one's spouse's {brother} or one's {sister}'s {husband}"
+    (_, :child_in_law) => "one's {daughter}'s {husband}"
+  }
+}
+
+// Explains a term for a speaker who has one of these patterns.
+pub fn explain(patterns: [Pattern], term: Term) -> Text {
+  if patterns is [one, other]
+      and meaning(one, term) is some(shared)
+      and meaning(other, term) == shared {
+    return "In both patterns, “{term.gloss()}” means {shared}."
+  }
+
+  patterns
+    .map(pattern => match meaning(pattern, term) {
+      some(text) => "{pattern.title} “{term.gloss()}” means {text}."
+      none => "{pattern.title} speakers never say “{term.gloss()}”."
+    })
+    .join(" ")
+}
