@@ -1,7 +1,7 @@
 // Who comes to the wedding, and where their chairs stand on the tree.
 import random { Rng }
 import ./kinship { Kin, Pattern, Sex }
-import ./tree { Chair, Household, Tree }
+import ./tree { Chair, ChairId, Household, Tree }
 
 // How far a family's invitations go.
 pub type Reach =
@@ -192,4 +192,11 @@ fn Sketch.add_row(edit self, people: [Person], generation: Int, first_column: In
     column = first_column + 2 * index
     @chairs.push(Chair { sex, pattern: @family.pattern, born_in, heads, generation, column })
   }
+}
+
+// The chairs of the newlyweds whose families are on this tree, from left to right.
+pub fn hosts(drawn: Tree) -> List<ChairId> {
+  drawn.chairs_where(
+    id => drawn.chairs[id].heads == newlyweds and drawn.chairs[id].born_in is not none
+  )
 }

@@ -1,0 +1,119 @@
+// What the game says to the student, below the remarks.
+import ./family
+import ./game { Game, Message }
+import ./glossary
+import ./kinship { Sex }
+import ./level { Level }
+import ./party { GuestId, Party, Remark }
+import ./tree { ChairId, Tree }
+
+pub data Note { heading: Text, body: Text }
+
+pub fn note(played: Game, message: Message) -> Note {
+  told = played.puzzle.party
+  match message {
+    :welcome => Note { heading: played.level.title, body: introduction(played.level) }
+    :remark => Note {
+      heading: chair_heading(played),
+      body: about_remark(played, told.remarks[played.selected_remark]),
+    }
+    :unsuitable(guest, chair) => Note {
+      heading: "Not that chair",
+      body: why_unsuitable(told, guest, chair),
+    }
+    :occupied(sitter) => Note {
+      heading: "That chair is taken",
+      body: "Press x to have {told.guests[sitter].name} stand up before you pencil in a guess.",
+    }
+    :confirming(departure) => Note {
+      heading: if departure is :quit { "Quit?" } else { "Start another puzzle?" },
+      body: "This seating will be lost. Press Enter to go ahead, or Esc to stay.",
+    }
+    :solved => Note { heading: "♥ Everyone is seated! ♥", body: toast(played) }
+  }
+}
+
+table introduction(level: Level) -> Str {
+  :household => "Dinner is served, and the place cards are lost! Work out from the remarks who sits where. Move with the arrows, and type a guest's initial to seat them. ○ is a woman, △ is a man, and ═ is a marriage. This family speaks as English does, which textbooks call the Eskimo pattern."
+  :cousins   => "A bigger family, with the same familiar words. “Uncle” and “cousin” don't say which side of the family. Type an initial with Shift to pencil in a guess."
+  :hawaiian  => "In the Hawaiian pattern, only generation and sex count. Every uncle is a “father”, and every cousin is a “brother” or a “sister”."
+  :sudanese  => "The Sudanese pattern has a separate term for each kind of relative. The remarks are exact, so the guests think that a few should be plenty."
+  :iroquois  => "In the Iroquois pattern, a father's brother is a “father” and a mother's sister a “mother”, so their children are siblings. The rest are aunts, uncles and cousins."
+  :in_laws   => "Two families, and two ways to reckon kin. Each guest sits with their own family, and speaks in its pattern."
+  :crowd     => "Both families have come in force. You may need three remarks at once to place a guest, so keep your pencil sharp."
+  :mingling  => "The guests have mingled, and won't say whose side they're on. Each speaks in the pattern of the family that they belong with."
+}
+
+// Says whose chair the cursor is on, and lists its guesses, since a small chair may not show all.
+fn chair_heading(played: Game) -> Text {
+  told = played.puzzle.party
+  heading = "Chair {played.cursor + 1}: {describe_chair(told.tree, played.cursor)}"
+  guesses = played.board.guesses_at(played.cursor).map(guest => told.guests[guest].name)
+  if guesses.is_empty() { heading } else { "{heading} ({guesses.join("? ")}?)" }
+}
+
+pub table newlywed_title(sex: Sex) -> Str {
+  :female => "bride"
+  :male   => "groom"
+}
+
+// Names a chair from the newlywed whose family it's in, as in "the bride's father's brother".
+pub fn describe_chair(drawn: Tree, chair: ChairId) -> Text {
+  if drawn.chairs[chair].heads == family.newlyweds {
+    return "the {newlywed_title(drawn.chairs[chair].sex)}"
+  }
+
+  host = family.hosts(drawn)
+      .first_where(newlywed => drawn.chairs[newlywed].pattern == drawn.chairs[chair].pattern)
+    else panic("each family has a newlywed")
+  kin = drawn.kin(host, chair) else panic("only a newlywed's relatives are invited")
+  "the {newlywed_title(drawn.chairs[host].sex)}'s {kin.describe()}"
+}
+
+pub fn explain_term(told: Party, remark: Remark) -> Text {
+  glossary.explain(told.possible_patterns(remark.speaker), remark.term)
+}
+
+fn about_remark(played: Game, remark: Remark) -> Text {
+  explanation = explain_term(played.puzzle.party, remark)
+  if as_seated(played.puzzle.party, played.board.seats, remark) is some(actual) {
+    "{explanation} {actual}"
+  } else {
+    explanation
+  }
+}
+
+// Says what a remark's two guests are to each other where they sit, if both are seated.
+pub fn as_seated(told: Party, seats: [ChairId?], remark: Remark) -> Text? {
+  (from, to) = (try seats[remark.speaker], try seats[remark.subject])
+  (speaker, subject) = (told.guests[remark.speaker].name, told.guests[remark.subject].name)
+  match told.tree.kin(from, to) {
+    some(kin) => "As seated, {subject} is {speaker}'s {kin.describe()}."
+    none => "As seated, {subject} is no close kin of {speaker}'s."
+  }
+}
+
+fn why_unsuitable(told: Party, id: GuestId, chair_id: ChairId) -> Text {
+  (guest, chair) = (told.guests[id], told.tree.chairs[chair_id])
+  if guest.sex != chair.sex {
+    "{guest.name} is a {guest.sex.noun}, and chair {chair_id + 1} is for a {chair.sex.noun} ({chair.sex.symbol})."
+  } else {
+    "Chair {chair_id + 1} belongs to the {chair.pattern.title} family, and {guest.name} came with the other one."
+  }
+}
+
+// Gives away a relative who wasn't what they were called, if the puzzle had one.
+fn toast(played: Game) -> Text {
+  (told, solution) = (played.puzzle.party, played.puzzle.solution)
+  onward = if played.level.next() == played.level { "another wedding" } else { "the next level" }
+  for remark in told.remarks {
+    kin = told.tree.kin(solution[remark.speaker], solution[remark.subject])
+      else panic("a remark is about kin")
+    if remark.term is :word(:parent | :sibling | :child, _) and not kin.is_immediate() {
+      (speaker, subject) = (told.guests[remark.speaker], told.guests[remark.subject])
+      return "So {subject.name}, whom {speaker.name} calls “{remark.term.gloss()}”, is {speaker.sex.possessive} {kin.describe()}. Raise a glass, and press Enter for {onward}."
+    }
+  }
+
+  "Every remark rings true. Raise a glass, and press Enter for {onward}."
+}
