@@ -77,3 +77,6 @@ pub fn Party.possible_patterns(self, guest: GuestId) -> List<Pattern> {
   if @guests[guest].pattern is some(pattern) { return [pattern] }
   Set.of(@tree.chairs.map(chair => chair.pattern)).keys()
 }
+
+// The key that seats a guest is their initial.
+pub fn Guest.key(self) -> Char { Char(@name[0]).lower_ascii() }

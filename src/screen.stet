@@ -1,0 +1,165 @@
+// The playing screen. From the top, it has the tree, the guests, the remarks, a note and the keys.
+import extra/tui { Frame, Run, Style }
+import ./commentary
+import ./diagram { Look }
+import ./family
+import ./game { Game }
+import ./kinship { Pattern }
+import ./level { Level }
+import ./palette
+import ./remark_list { RemarkList }
+
+const min_columns = 60
+const min_rows = 20
+
+// The three rules and the row of keys.
+const fixed_rows = 4
+
+// A tall screen saves this many rows for the note, so that a hint doesn't hide the remarks.
+const roomy_note_rows = 6
+
+pub fn draw(edit frame: Frame, played: Game) {
+  drawn = played.puzzle.party.tree
+  needed_columns = max(diagram.min_columns(drawn), min_columns)
+  if frame.columns < needed_columns or frame.rows < min_rows {
+    plea = "This tree needs a window of {needed_columns} columns by {min_rows} rows. Make it larger, or press q to quit."
+    return put_rows(edit frame, 0, wrap_text(plea, frame.columns))
+  }
+
+  guests = guest_rows(played, frame.columns)
+  remarks = RemarkList.new(played, frame.columns - 1)
+  room = frame.rows - fixed_rows - guests.size
+  tree_rows = tree_height(played, frame.columns, room - remarks.full_height())
+  var tree_frame = Frame.new((frame.columns, tree_rows))
+  diagram.draw(edit tree_frame, drawn, looks(played))
+  frame.put_frame(0, 0, tree_frame)
+  draw_family_rule(edit frame, tree_rows, played)
+  put_rows(edit frame, tree_rows + 1, guests)
+
+  // The note takes the rows that it needs from the remarks, and then from whatever is above them.
+  note = commentary.note(played, played.message)
+  body = wrap_text(note.body, frame.columns)
+  remarks_top = tree_rows + guests.size + 2
+  note_top = max(min(frame.rows - 2 - body.size, remarks_top + remarks.full_height()), 0)
+  draw_remarks(edit frame, played, remarks, remarks_top, max(note_top - remarks_top, 0))
+  frame.put_frame(0, note_top, Frame.new((frame.columns, frame.rows - note_top)))
+  draw_rule(edit frame, note_top, note.heading)
+  put_rows(edit frame, note_top + 1, body)
+  draw_keys(edit frame, played)
+}
+
+// Shares `room` between the tree and the note. It doesn't depend on the note that's showing, so the
+// tree stays still during a puzzle.
+fn tree_height(played: Game, columns: Int, room: Int) -> Int {
+  drawn = played.puzzle.party.tree
+  welcome_rows = wrap_text(commentary.note(played, :welcome).body, columns).size
+  at_most = room - max(welcome_rows, 2)
+  wanted = max(room - roomy_note_rows, diagram.comfortable_rows(drawn, columns) + 2)
+  max(min(wanted, at_most), diagram.min_rows(drawn))
+}
+
+fn looks(played: Game) -> List<Look> {
+  guests = played.puzzle.party.guests
+  List.filled_by(played.puzzle.party.tree.chairs.size, chair => Look {
+    name: played.board.occupant(chair).map(guest => guests[guest].name),
+    guesses: played.board.guesses_at(chair).map(guest => "{guests[guest].key()}").join(""),
+    has_cursor: chair == played.cursor,
+  })
+}
+
+// Labels each family below its own side of the tree.
+fn draw_family_rule(edit frame: Frame, row: Int, played: Game) {
+  drawn = played.puzzle.party.tree
+  draw_rule(edit frame, row, "")
+  hosts = family.hosts(drawn)
+  for index, host in hosts {
+    chair = drawn.chairs[host]
+    label = " The {commentary.newlywed_title(chair.sex)}'s side: {chair.pattern.title} "
+    middle = frame.columns * (2 * index + 1) / (2 * hosts.size)
+    frame.put(middle - label.size / 2, row, label, Style {
+      color: palette.color_of(chair.pattern),
+      bold: true,
+    })
+  }
+}
+
+// Lists the guests by family, women first. Those who are seated are struck out.
+fn guest_rows(played: Game, columns: Int) -> List<List<Run>> {
+  told = played.puzzle.party
+  var groups = List<Pattern?>(), rows = List<List<Run>>()
+  for chair in family.hosts(told.tree).map(host => told.tree.chairs[host]) {
+    groups.push_unique(
+      if told.guests.any(guest => guest.pattern == chair.pattern) { chair.pattern } else { none }
+    )
+  }
+
+  for group in groups {
+    label = if groups.size > 1 and group is some(pattern) { pattern.title } else { "Guests" }
+    var runs: List<Run> = [Run { text: "{label}:".pad_end(9), style: palette.faint }]
+    for sex in kinship.Sex.all {
+      for id, guest in told.guests {
+        if guest.pattern != group or guest.sex != sex { continue }
+        is_seated = played.board.seats[id] is not none
+        style = Style {
+          color: palette.color_of(group),
+          bold: not is_seated,
+          dim: is_seated,
+          strike: is_seated,
+        }
+
+        runs.push(Run { text: " " })
+        runs.push(Run { text: "{sex.symbol}{guest.name}", style })
+      }
+    }
+
+    rows.append(tui.wrap(runs, columns - 2))
+  }
+
+  rows
+}
+
+fn draw_remarks(edit frame: Frame, played: Game, remarks: RemarkList, top: Int, height: Int) {
+  var list_frame = Frame.new((frame.columns - 1, height))
+  shown = remarks.draw(edit list_frame)
+  frame.put_frame(1, top, list_frame)
+
+  total = played.puzzle.party.remarks.size
+  draw_rule(
+    edit frame,
+    top - 1,
+    if shown == total { "Remarks" } else { "Remarks ({total - shown} more: Tab)" },
+  )
+  seated = played.board.seats.count(seat => seat is not none)
+  progress = " Level {played.level.number()} of {Level.all.size} · {seated} of {played.board.seats.size} seated "
+  frame.put(frame.columns - 2 - tui.display_width(progress), top - 1, progress, Style {})
+}
+
+fn draw_keys(edit frame: Frame, played: Game) {
+  keys: List<(Str, Str)> = if played.is_solved() {
+    [("Enter", "next"), ("Tab", "remark"), ("q", "quit")]
+  } else {
+    [("←↑↓→", "move"), ("a-z", "seat"), ("A-Z", "pencil"), ("Tab", "remark"), ("q", "quit")]
+  }
+
+  frame.put(0, frame.rows - 1, "", Style {})
+  for (key, use) in keys {
+    frame.append(" {key}", Style { color: :yellow, bold: true })
+    frame.append(" {use} ", palette.faint)
+  }
+}
+
+fn draw_rule(edit frame: Frame, row: Int, heading: Str) {
+  frame.put(0, row, "─".repeat(frame.columns), palette.faint)
+  if not heading.is_empty() {
+    frame.put(2, row, " {tui.truncate(heading, frame.columns - 4)} ", palette.strong)
+  }
+}
+
+// Wraps text for `put_rows`, which leaves a margin on each side.
+fn wrap_text(text: Str, columns: Int) -> List<List<Run>> {
+  tui.wrap([Run { text }], max(columns - 2, 1))
+}
+
+fn put_rows(edit frame: Frame, top: Int, rows: [List<Run>]) {
+  for offset, runs in rows { frame.put_row(1, top + offset, runs) }
+}
