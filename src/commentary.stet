@@ -4,6 +4,7 @@ import ./game { Game, Message }
 import ./glossary
 import ./kinship { Sex }
 import ./level { Level }
+import ./light { Light }
 import ./party { GuestId, Party, Remark }
 import ./tree { ChairId, Tree }
 
@@ -13,7 +14,8 @@ pub fn note(played: Game, message: Message) -> Note {
   told = played.puzzle.party
   match message {
     :welcome => Note { heading: played.level.title, body: introduction(played.level) }
-    :remark => Note {
+    :usual if played.light is some(shining) => about_light(told.tree, shining)
+    :usual => Note {
       heading: chair_heading(played),
       body: about_remark(played, told.remarks[played.selected_remark]),
     }
@@ -36,7 +38,7 @@ pub fn note(played: Game, message: Message) -> Note {
 table introduction(level: Level) -> Str {
   :household => "Dinner is served, and the place cards are lost! Work out from the remarks who sits where. Move with the arrows, and type a guest's initial to seat them. ○ is a woman, △ is a man, and ═ is a marriage. This family speaks as English does, which textbooks call the Eskimo pattern."
   :cousins   => "A bigger family, with the same familiar words. “Uncle” and “cousin” don't say which side of the family. Type an initial with Shift to pencil in a guess."
-  :hawaiian  => "In the Hawaiian pattern, only generation and sex count. Every uncle is a “father”, and every cousin is a “brother” or a “sister”."
+  :hawaiian  => "In the Hawaiian pattern, only generation and sex count. Every uncle is a “father”, and every cousin is a “brother” or a “sister”. Choose a remark with Tab, and press Space to light up who its term could mean from your chair."
   :sudanese  => "The Sudanese pattern has a separate term for each kind of relative. The remarks are exact, so the guests think that a few should be plenty."
   :iroquois  => "In the Iroquois pattern, a father's brother is a “father” and a mother's sister a “mother”, so their children are siblings. The rest are aunts, uncles and cousins."
   :in_laws   => "Two families, and two ways to reckon kin. Each guest sits with their own family, and speaks in its pattern."
@@ -91,6 +93,30 @@ pub fn as_seated(told: Party, seats: [ChairId?], remark: Remark) -> Text? {
     some(kin) => "As seated, {subject} is {speaker}'s {kin.describe()}."
     none => "As seated, {subject} is no close kin of {speaker}'s."
   }
+}
+
+fn about_light(drawn: Tree, shining: Light) -> Note {
+  (term, number, lit) = (shining.term.gloss(), shining.chair + 1, shining.lit_chairs(drawn))
+  found = if lit.is_empty() { "nobody" } else { list_chairs(lit) }
+  match shining.aim {
+    :outward => Note {
+      heading: "From chair {number}, “{term}” could mean {found}",
+      body: glossary.explain([drawn.chairs[shining.chair].pattern], shining.term),
+    }
+    :inward => Note {
+      heading: "Chair {number} is “{term}” to {found}",
+      body: glossary.explain(drawn.patterns(), shining.term),
+    }
+  }
+}
+
+// Returns "chair 3", or "chair 3, 4 or 7".
+pub fn list_chairs(chairs: [ChairId]) -> Text {
+  require chairs.size > 0
+
+  numbers = chairs.map(chair => "{chair + 1}")
+  if numbers is [only] { return "chair {only}" }
+  "chair {numbers[..numbers.size - 1].join(", ")} or {numbers[numbers.size - 1]}"
 }
 
 fn why_unsuitable(told: Party, id: GuestId, chair_id: ChairId) -> Text {

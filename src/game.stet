@@ -3,6 +3,7 @@ import random { Rng }
 import ./board { Board, Guess }
 import ./generator
 import ./level { Level }
+import ./light { Light }
 import ./party { GuestId }
 import ./puzzle { Puzzle }
 import ./tree { ChairId }
@@ -20,6 +21,10 @@ pub type Action =
   | undo
   | next_remark
   | previous_remark
+  | toggle_light
+  | reverse_light
+  | next_term
+  | previous_term
   | leave(Departure)
   | confirm
   | dismiss
@@ -27,7 +32,7 @@ pub type Action =
 // What the game is telling the student.
 pub type Message =
   | welcome
-  | remark  // What the selected remark's term means.
+  | usual  // What the light shows, or else what the selected remark means.
   | unsuitable(GuestId, ChairId)
   | occupied(GuestId)  // Their chair has no room for a guess.
   | confirming(Departure)
@@ -41,6 +46,7 @@ pub type Game {
   history: List<Board> = [],
   pub readonly cursor: ChairId = 0,
   pub readonly selected_remark: Size = 0,
+  pub readonly light: Light? = none,
   pub readonly message: Message = :welcome,
   pub readonly has_quit: Bool = false,
 }
@@ -60,7 +66,7 @@ pub fn Game.is_solved(self) -> Bool { @board.solves(@puzzle) }
 pub fn Game.act(edit self, action: Action) {
   // Any other key withdraws the question, so that a later Enter can't answer it by accident.
   asked = if @message is :confirming(departure) { some(departure) } else { none }
-  if @message is :confirming(_) | :unsuitable(_, _) | :occupied(_) { @message = :remark }
+  if @message is :confirming(_) | :unsuitable(_, _) | :occupied(_) { @message = :usual }
 
   match action {
     :move(direction) => @move(direction)
@@ -70,6 +76,12 @@ pub fn Game.act(edit self, action: Action) {
     :undo => @undo()
     :next_remark => @select_remark(1)
     :previous_remark => @select_remark(-1)
+    :toggle_light => @set_light(
+      if @light?.chair == @cursor { none } else { Light { ..@light_or_new(), chair: @cursor } }
+    )
+    :reverse_light => @set_light(@light_or_new().reversed())
+    :next_term => @set_light(@light_or_new().with_other_term(@puzzle.party.tree, 1))
+    :previous_term => @set_light(@light_or_new().with_other_term(@puzzle.party.tree, -1))
     :leave(departure) => if @has_work_to_lose() {
       @message = :confirming(departure)
     } else {
@@ -80,7 +92,7 @@ pub fn Game.act(edit self, action: Action) {
     } else if @is_solved() {
       @leave(:start(@level.next()))
     }
-    :dismiss => @message = :remark
+    :dismiss => @set_light(none)
   }
 }
 
@@ -131,18 +143,29 @@ fn Game.write(edit self, change: Change) {
 
   if draft == @board { return }
   @history.push(replace(edit @board, draft))
-  @message = if @is_solved() { :solved } else { :remark }
+  @message = if @is_solved() { :solved } else { :usual }
 }
 
 fn Game.undo(edit self) {
   if @is_solved() { return }
   @board = @history.pop() else return
-  @message = :remark
+  @message = :usual
 }
 
 fn Game.select_remark(edit self, offset: Int) {
   @selected_remark = (@selected_remark + offset).floor_mod(@puzzle.party.remarks.size)
-  @message = :remark
+  term = @puzzle.party.remarks[@selected_remark].term
+  @set_light(@light.map(shining => Light { ..shining, term }))
+}
+
+// A new light shines the selected remark's term from the cursor. It stays when the cursor leaves.
+fn Game.light_or_new(self) -> Light {
+  @light else Light { chair: @cursor, term: @puzzle.party.remarks[@selected_remark].term }
+}
+
+fn Game.set_light(edit self, shining: Light?) {
+  @light = shining
+  @message = :usual
 }
 
 fn Game.has_work_to_lose(self) -> Bool { not @history.is_empty() and not @is_solved() }

@@ -196,7 +196,7 @@ fn is_worth_playing(found: Puzzle, wanted: Level) -> Bool {
   pairs = found.party.remarks.map(
     remark => (found.solution[remark.speaker], found.solution[remark.subject])
   )
-  Set.of(drawn.chairs.map(chair => chair.pattern)).all(pattern => {
+  drawn.patterns().all(pattern => {
     spoken = pairs.filter(((from, _)) => drawn.chairs[from].pattern == pattern)
     spoken.count(((from, to)) => is_collateral(drawn, from, to)) >= 2
       and (pattern is :eskimo | :sudanese

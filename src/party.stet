@@ -75,7 +75,7 @@ pub fn Party.nobody_seated(self) -> Seats { @guests.map(_ => none) }
 // The patterns that a guest might speak in, for all that the student has been told.
 pub fn Party.possible_patterns(self, guest: GuestId) -> List<Pattern> {
   if @guests[guest].pattern is some(pattern) { return [pattern] }
-  Set.of(@tree.chairs.map(chair => chair.pattern)).keys()
+  @tree.patterns()
 }
 
 // The key that seats a guest is their initial.

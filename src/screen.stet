@@ -1,7 +1,7 @@
 // The playing screen. From the top, it has the tree, the guests, the remarks, a note and the keys.
 import extra/tui { Frame, Run, Style }
 import ./commentary
-import ./diagram { Look }
+import ./diagram { Look, Mark }
 import ./family
 import ./game { Game }
 import ./kinship { Pattern }
@@ -60,11 +60,24 @@ fn tree_height(played: Game, columns: Int, room: Int) -> Int {
 
 fn looks(played: Game) -> List<Look> {
   guests = played.puzzle.party.guests
-  List.filled_by(played.puzzle.party.tree.chairs.size, chair => Look {
+  marked = marks(played)
+  List.filled_by(marked.size, chair => Look {
     name: played.board.occupant(chair).map(guest => guests[guest].name),
     guesses: played.board.guesses_at(chair).map(guest => "{guests[guest].key()}").join(""),
+    mark: marked[chair],
     has_cursor: chair == played.cursor,
   })
+}
+
+fn marks(played: Game) -> List<Mark> {
+  drawn = played.puzzle.party.tree
+  var marked = List.filled(drawn.chairs.size, Mark.plain)
+  if played.light is some(shining) {
+    marked[shining.chair] = :source
+    for chair in shining.lit_chairs(drawn) { marked[chair] = :lit }
+  }
+
+  marked
 }
 
 // Labels each family below its own side of the tree.
@@ -135,10 +148,25 @@ fn draw_remarks(edit frame: Frame, played: Game, remarks: RemarkList, top: Int, 
 }
 
 fn draw_keys(edit frame: Frame, played: Game) {
-  keys: List<(Str, Str)> = if played.is_solved() {
-    [("Enter", "next"), ("Tab", "remark"), ("q", "quit")]
+  keys: List<(Str, Str)> = if played.light is not none {
+    [
+      ("Space", "from here"),
+      (", .", "other terms"),
+      ("/", "reverse"),
+      ("Tab", "remark"),
+      ("Esc", "light off"),
+    ]
+  } else if played.is_solved() {
+    [("Enter", "next"), ("Tab", "remark"), ("Space", "light"), ("q", "quit")]
   } else {
-    [("←↑↓→", "move"), ("a-z", "seat"), ("A-Z", "pencil"), ("Tab", "remark"), ("q", "quit")]
+    [
+      ("←↑↓→", "move"),
+      ("a-z", "seat"),
+      ("A-Z", "pencil"),
+      ("Tab", "remark"),
+      ("Space", "light"),
+      ("q", "quit"),
+    ]
   }
 
   frame.put(0, frame.rows - 1, "", Style {})

@@ -40,6 +40,8 @@ pub fn Tree.term(self, from: ChairId, to: ChairId) -> Term? {
 
 pub fn Tree.kin(self, from: ChairId, to: ChairId) -> Kin? { find_kin(@chairs, from, to) }
 
+pub fn Tree.patterns(self) -> List<Pattern> { Set.of(@chairs.map(chair => chair.pattern)).keys() }
+
 pub fn Tree.chairs_where(self, is_wanted: fn(ChairId) -> Bool) -> List<ChairId> {
   var found = List<ChairId>()
   for chair in 0..@chairs.size {

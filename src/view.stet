@@ -29,6 +29,10 @@ fn action_for(played: Game, key: Key) -> Action? {
     :up => :move(:up)
     :down => :move(:down)
     :tab => :next_remark
+    :char(' ') => :toggle_light
+    :char('/') => :reverse_light
+    :char('.') => :next_term
+    :char(',') => :previous_term
     :enter => :confirm
     :escape => :dismiss
     :char('x') | :backspace | :delete => :clear

@@ -67,3 +67,27 @@ test "a window of any size shows the game, or asks for more room" {
   if size.0 >= 78 and size.1 >= 20 { expect text.contains("Remarks") }
   if size.0 == 59 { expect text.contains("needs a window") }
 }
+
+// The numbers of the chairs that are starred on the screen.
+fn starred(text: Str) -> List<Int> {
+  numbers: List<Int> = [1, 2, 3, 4, 5, 6]
+  numbers.filter(number => text.contains("*△{number}") or text.contains("*○{number}"))
+}
+
+test "Space lights up the selected remark's term, and the light stays as the cursor moves" {
+  on_bride = right.repeat(4)
+  expect screen_after("{on_bride} ").contains("From chair 5, “father” could mean chair 1 or 2")
+  expect starred(screen_after("{on_bride} ")) == [1, 2]
+  expect starred(screen_after("{on_bride} {right}")) == [1, 2]
+  expect starred(screen_after("{on_bride} \t")) == [3]
+  expect starred(screen_after("{on_bride}  ")) == []
+  expect screen_after("{on_bride} {right} ").contains("From chair 6, “father” could mean nobody")
+}
+
+test "the light tries other terms, and shines the other way" {
+  expect screen_after(".").contains("From chair 1, “brother” could mean chair 2")
+  expect screen_after(",").contains("From chair 1, “daughter” could mean chair 4 or 5")
+  expect screen_after("....") == screen_after(".")
+  expect screen_after("/").contains("Chair 1 is “father” to chair 4 or 5")
+  expect starred(screen_after("/")) == [4, 5]
+}
