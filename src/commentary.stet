@@ -2,13 +2,13 @@
 import ./family
 import ./game { Game, Message }
 import ./glossary
+import ./hint_text
 import ./kinship { Sex }
 import ./level { Level }
 import ./light { Light }
 import ./party { GuestId, Party, Remark }
 import ./tree { ChairId, Tree }
-
-pub data Note { heading: Text, body: Text }
+import ./phrases { Note }
 
 pub fn note(played: Game, message: Message) -> Note {
   told = played.puzzle.party
@@ -19,6 +19,8 @@ pub fn note(played: Game, message: Message) -> Note {
       heading: chair_heading(played),
       body: about_remark(played, told.remarks[played.selected_remark]),
     }
+    :nudge(given) => hint_text.nudge(told, given)
+    :answer(given) => hint_text.answer(told, given)
     :unsuitable(guest, chair) => Note {
       heading: "Not that chair",
       body: why_unsuitable(told, guest, chair),
@@ -72,32 +74,18 @@ pub fn describe_chair(drawn: Tree, chair: ChairId) -> Text {
   "the {newlywed_title(drawn.chairs[host].sex)}'s {kin.describe()}"
 }
 
-pub fn explain_term(told: Party, remark: Remark) -> Text {
-  glossary.explain(told.possible_patterns(remark.speaker), remark.term)
-}
-
 fn about_remark(played: Game, remark: Remark) -> Text {
-  explanation = explain_term(played.puzzle.party, remark)
-  if as_seated(played.puzzle.party, played.board.seats, remark) is some(actual) {
+  explanation = phrases.explain_term(played.puzzle.party, remark)
+  if phrases.as_seated(played.puzzle.party, played.board.seats, remark) is some(actual) {
     "{explanation} {actual}"
   } else {
     explanation
   }
 }
 
-// Says what a remark's two guests are to each other where they sit, if both are seated.
-pub fn as_seated(told: Party, seats: [ChairId?], remark: Remark) -> Text? {
-  (from, to) = (try seats[remark.speaker], try seats[remark.subject])
-  (speaker, subject) = (told.guests[remark.speaker].name, told.guests[remark.subject].name)
-  match told.tree.kin(from, to) {
-    some(kin) => "As seated, {subject} is {speaker}'s {kin.describe()}."
-    none => "As seated, {subject} is no close kin of {speaker}'s."
-  }
-}
-
 fn about_light(drawn: Tree, shining: Light) -> Note {
   (term, number, lit) = (shining.term.gloss(), shining.chair + 1, shining.lit_chairs(drawn))
-  found = if lit.is_empty() { "nobody" } else { list_chairs(lit) }
+  found = if lit.is_empty() { "nobody" } else { phrases.list_chairs(lit) }
   match shining.aim {
     :outward => Note {
       heading: "From chair {number}, “{term}” could mean {found}",
@@ -108,15 +96,6 @@ fn about_light(drawn: Tree, shining: Light) -> Note {
       body: glossary.explain(drawn.patterns(), shining.term),
     }
   }
-}
-
-// Returns "chair 3", or "chair 3, 4 or 7".
-pub fn list_chairs(chairs: [ChairId]) -> Text {
-  require chairs.size > 0
-
-  numbers = chairs.map(chair => "{chair + 1}")
-  if numbers is [only] { return "chair {only}" }
-  "chair {numbers[..numbers.size - 1].join(", ")} or {numbers[numbers.size - 1]}"
 }
 
 fn why_unsuitable(told: Party, id: GuestId, chair_id: ChairId) -> Text {

@@ -1,4 +1,5 @@
 import ./samples { sample_game, sample_party, sample_solution, seat_at }
+import ./phrases
 
 fn current(played: Game) -> Note { note(played, played.message) }
 

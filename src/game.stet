@@ -2,6 +2,7 @@
 import random { Rng }
 import ./board { Board, Guess }
 import ./generator
+import ./hint { Hint }
 import ./level { Level }
 import ./light { Light }
 import ./party { GuestId }
@@ -25,6 +26,7 @@ pub type Action =
   | reverse_light
   | next_term
   | previous_term
+  | hint
   | leave(Departure)
   | confirm
   | dismiss
@@ -33,6 +35,8 @@ pub type Action =
 pub type Message =
   | welcome
   | usual  // What the light shows, or else what the selected remark means.
+  | nudge(Hint)
+  | answer(Hint)
   | unsuitable(GuestId, ChairId)
   | occupied(GuestId)  // Their chair has no room for a guess.
   | confirming(Departure)
@@ -82,6 +86,7 @@ pub fn Game.act(edit self, action: Action) {
     :reverse_light => @set_light(@light_or_new().reversed())
     :next_term => @set_light(@light_or_new().with_other_term(@puzzle.party.tree, 1))
     :previous_term => @set_light(@light_or_new().with_other_term(@puzzle.party.tree, -1))
+    :hint => @hint()
     :leave(departure) => if @has_work_to_lose() {
       @message = :confirming(departure)
     } else {
@@ -166,6 +171,20 @@ fn Game.light_or_new(self) -> Light {
 fn Game.set_light(edit self, shining: Light?) {
   @light = shining
   @message = :usual
+}
+
+// Asking again gives the answer, and then goes back to the nudge. A hint never seats anyone.
+fn Game.hint(edit self) {
+  if @is_solved() { return }
+  @light = none
+  if @message is :nudge(given) {
+    if given.finding is :placed(found) { @cursor = found.chairs[0] }
+    @message = :answer(given)
+  } else {
+    given = hint.find(@puzzle, @board.seats)
+    @selected_remark = given.remarks(@puzzle.party)[0]
+    @message = :nudge(given)
+  }
 }
 
 fn Game.has_work_to_lose(self) -> Bool { not @history.is_empty() and not @is_solved() }

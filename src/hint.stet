@@ -50,6 +50,10 @@ pub fn find(played: Puzzle, seats: [ChairId?]) -> Hint {
   Hint { finding: :placed(found), doubted, premises }
 }
 
+pub fn Hint.deduction(self) -> Deduction? {
+  if @finding is :ruled_out(found) | :placed(found) { found } else { none }
+}
+
 // Returns the positions of the remarks that a hint draws on, in order. A guest who gets the last
 // free chair needs none, so that hint has one to check the chair against.
 pub fn Hint.remarks(self, told: party.Party) -> List<Size> {

@@ -77,6 +77,16 @@ fn marks(played: Game) -> List<Mark> {
     for chair in shining.lit_chairs(drawn) { marked[chair] = :lit }
   }
 
+  if played.message is :answer(given) and given.deduction() is some(found) {
+    for chair in found.chairs { marked[chair] = :lit }
+  }
+
+  if played.message is :nudge(given) | :answer(given) {
+    for guest in given.doubted {
+      marked[played.board.seats[guest] else panic("a change to the board ends a hint")] = :doubted
+    }
+  }
+
   marked
 }
 
@@ -165,6 +175,7 @@ fn draw_keys(edit frame: Frame, played: Game) {
       ("A-Z", "pencil"),
       ("Tab", "remark"),
       ("Space", "light"),
+      ("h", "hint"),
       ("q", "quit"),
     ]
   }

@@ -36,6 +36,7 @@ fn action_for(played: Game, key: Key) -> Action? {
     :enter => :confirm
     :escape => :dismiss
     :char('x') | :backspace | :delete => :clear
+    :char('h') => :hint
     :char('u') => :undo
     :char('n') => :leave(:start(played.level))
     :char('q') => :leave(:quit)

@@ -1,5 +1,6 @@
 // A Session runs the view with no terminal.
 import random
+import ./commentary
 import ./samples { sample_game }
 
 const right = "\x1b[C"
@@ -90,4 +91,37 @@ test "the light tries other terms, and shines the other way" {
   expect screen_after("....") == screen_after(".")
   expect screen_after("/").contains("Chair 1 is “father” to chair 4 or 5")
   expect starred(screen_after("/")) == [4, 5]
+}
+
+test "h nudges, h again shows the chair, and the student still does the seating" {
+  expect screen_after("h").contains("where can Cleo sit?") and starred(screen_after("h")) == []
+  expect starred(screen_after("hh")) == [3] and screen_after("hh").contains("0 of 6 seated")
+  expect screen_after("hhc").contains("1 of 6 seated") and screen_after("hhh").contains("where can")
+  expect screen_after("dh").contains("?△1")
+}
+
+test "hints lead through every level at 80 by 24, and never hide the tree or lose their end" {
+  var played = Game.new(random.new(each(0..4)), each(level.Level.all))
+  while not played.is_solved() {
+    for _ in 0..2 {
+      text = type_keys(edit played, "h")
+      body = commentary.note(played, played.message).body
+      expect text.contains("'s side: ")
+        and text.words().list().join(" ").contains(body.last_bytes(4).trim())
+    }
+
+    :answer(given) = played.message else panic("the second h gives the answer")
+    found = given.deduction() else panic("there are no mistakes")
+    _ = type_keys(edit played, "{played.puzzle.party.guests[found.guest].key()}")
+  }
+}
+
+const all_keys = "abcdefABCDEFhhhxu ,./\t\r\x1b"
+
+test "no run of keys breaks the screen" (choices: List<u8>) {
+  var played = sample_game()
+  for choice in choices.first_items(60) {
+    key = if choice >= 160 { right } else { all_keys[choice % all_keys.size..][..1] }
+    expect type_keys(edit played, key).contains("seated")
+  }
 }
