@@ -27,6 +27,7 @@ pub type Action =
   | next_term
   | previous_term
   | hint
+  | toggle_help
   | leave(Departure)
   | confirm
   | dismiss
@@ -52,6 +53,7 @@ pub type Game {
   pub readonly selected_remark: Size = 0,
   pub readonly light: Light? = none,
   pub readonly message: Message = :welcome,
+  pub readonly is_help_open: Bool = false,
   pub readonly has_quit: Bool = false,
 }
 
@@ -87,6 +89,7 @@ pub fn Game.act(edit self, action: Action) {
     :next_term => @set_light(@light_or_new().with_other_term(@puzzle.party.tree, 1))
     :previous_term => @set_light(@light_or_new().with_other_term(@puzzle.party.tree, -1))
     :hint => @hint()
+    :toggle_help => @is_help_open = not @is_help_open
     :leave(departure) => if @has_work_to_lose() {
       @message = :confirming(departure)
     } else {

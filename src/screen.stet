@@ -158,13 +158,14 @@ fn draw_remarks(edit frame: Frame, played: Game, remarks: RemarkList, top: Int, 
 }
 
 fn draw_keys(edit frame: Frame, played: Game) {
+  always: List<(Str, Str)> = [("?", "help")]
   keys: List<(Str, Str)> = if played.light is not none {
     [
       ("Space", "from here"),
       (", .", "other terms"),
       ("/", "reverse"),
       ("Tab", "remark"),
-      ("Esc", "light off"),
+      ("Esc", "off"),
     ]
   } else if played.is_solved() {
     [("Enter", "next"), ("Tab", "remark"), ("Space", "light"), ("q", "quit")]
@@ -172,7 +173,7 @@ fn draw_keys(edit frame: Frame, played: Game) {
     [
       ("←↑↓→", "move"),
       ("a-z", "seat"),
-      ("A-Z", "pencil"),
+      ("A-Z", "guess"),
       ("Tab", "remark"),
       ("Space", "light"),
       ("h", "hint"),
@@ -181,8 +182,9 @@ fn draw_keys(edit frame: Frame, played: Game) {
   }
 
   frame.put(0, frame.rows - 1, "", Style {})
-  for (key, use) in keys {
-    frame.append(" {key}", Style { color: :yellow, bold: true })
+  for (key, use) in always + keys {
+    if frame.write_position().0 + tui.display_width(" {key} {use}") > frame.columns { break }
+    frame.append(" {key}", palette.key)
     frame.append(" {use} ", palette.faint)
   }
 }

@@ -2,6 +2,7 @@
 import extra/term_ui as ui
 import extra/tui { Key }
 import ./game { Action, Game }
+import ./help
 import ./level
 import ./screen
 
@@ -9,6 +10,8 @@ import ./screen
 pub fn show(edit played: Game) {
   ui.intercept_keys(event => {
     action = match event {
+      :key(:escape | :enter | :char('?' | 'q'), :plain) if played.is_help_open => Action.toggle_help
+      _ if played.is_help_open => return false
       :key(:tab, :shift) => Action.previous_remark
       :key(key, :plain) => action_for(played, key) else return false
       else => return false
@@ -19,7 +22,11 @@ pub fn show(edit played: Game) {
   })
 
   if played.has_quit { ui.quit() }
-  ui.canvas((edit frame) => screen.draw(edit frame, played))
+  if played.is_help_open {
+    help.show()
+  } else {
+    ui.canvas((edit frame) => screen.draw(edit frame, played))
+  }
 }
 
 fn action_for(played: Game, key: Key) -> Action? {
@@ -37,6 +44,7 @@ fn action_for(played: Game, key: Key) -> Action? {
     :escape => :dismiss
     :char('x') | :backspace | :delete => :clear
     :char('h') => :hint
+    :char('?') => :toggle_help
     :char('u') => :undo
     :char('n') => :leave(:start(played.level))
     :char('q') => :leave(:quit)

@@ -5,6 +5,7 @@ import ./samples { sample_game }
 
 const right = "\x1b[C"
 const shift_tab = "\x1b[Z"
+const page_down = "\x1b[6~"
 
 // Returns the text on the screen after these keys are typed.
 fn type_keys(edit played: Game, keys: Str, size: (Int, Int) = (80, 24)) -> Text {
@@ -125,3 +126,20 @@ test "no run of keys breaks the screen" (choices: List<u8>) {
     expect type_keys(edit played, key).contains("seated")
   }
 }
+
+test "the help opens on the caution, scrolls to the chart, and takes no moves" {
+  expect screen_after("?")
+    .contains("These patterns are textbook simplifications of how real people speak.")
+  var played = sample_game(), session = ui.Session.new((80, 24)), seen = ""
+  for key in ["?", "b", page_down, page_down, page_down] {
+    session.send_keys(key)
+    seen += session
+      .render((edit provider) => with ui.View = edit provider { show(edit played) })
+      .text()
+  }
+
+  expect seen.contains("father's brother         uncle     father    father")
+  expect screen_after("?b?") == screen_after("") and screen_after("?q") == screen_after("")
+}
+
+test "the row of keys fits in 80 columns" { expect screen_after("").contains("h hint  q quit") }
