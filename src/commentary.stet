@@ -33,6 +33,10 @@ pub fn note(played: Game, message: Message) -> Note {
       heading: if departure is :quit { "Quit?" } else { "Start another puzzle?" },
       body: "This seating will be lost. Press Enter to go ahead, or Esc to stay.",
     }
+    :misseated => Note {
+      heading: "Everyone has a chair, but there's muttering",
+      body: "A remark that's marked ✗ isn't true of this seating. Press h to see why.",
+    }
     :solved => Note { heading: "♥ Everyone is seated! ♥", body: toast(played) }
   }
 }

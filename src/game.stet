@@ -41,6 +41,7 @@ pub type Message =
   | unsuitable(GuestId, ChairId)
   | occupied(GuestId)  // Their chair has no room for a guess.
   | confirming(Departure)
+  | misseated  // Everyone has a chair, but it isn't the solution.
   | solved
 
 pub type Game {
@@ -151,7 +152,13 @@ fn Game.write(edit self, change: Change) {
 
   if draft == @board { return }
   @history.push(replace(edit @board, draft))
-  @message = if @is_solved() { :solved } else { :usual }
+  @message = if @is_solved() {
+    :solved
+  } else if @board.seats.has(none) {
+    :usual
+  } else {
+    :misseated
+  }
 }
 
 fn Game.undo(edit self) {

@@ -143,3 +143,8 @@ test "the help opens on the caution, scrolls to the chart, and takes no moves" {
 }
 
 test "the row of keys fits in 80 columns" { expect screen_after("").contains("h hint  q quit") }
+
+test "a full tree that's wrong says so" {
+  text = screen_after(["d", "b", "c", "e", "a", "f"].join(right))
+  expect text.contains("there's muttering") and text.contains("✗ △Finn: △Dev is my father-in-law")
+}
