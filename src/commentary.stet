@@ -41,15 +41,27 @@ pub fn note(played: Game, message: Message) -> Note {
   }
 }
 
-table introduction(level: Level) -> Str {
-  :household => "Dinner is served, and the place cards are lost! Work out from the remarks who sits where. Move with the arrows, and type a guest's initial to seat them. ○ is a woman, △ is a man, and ═ is a marriage. This family speaks as English does, which textbooks call the Eskimo pattern."
-  :cousins   => "A bigger family, with the same familiar words. “Uncle” and “cousin” don't say which side of the family. Type an initial with Shift to pencil in a guess."
-  :hawaiian  => "In the Hawaiian pattern, only generation and sex count. Every uncle is a “father”, and every cousin is a “brother” or a “sister”. Choose a remark with Tab, and press Space to light up who its term could mean from your chair."
-  :sudanese  => "The Sudanese pattern has a separate term for each kind of relative. The remarks are exact, so the guests think that a few should be plenty."
-  :iroquois  => "In the Iroquois pattern, a father's brother is a “father” and a mother's sister a “mother”, so their children are siblings. The rest are aunts, uncles and cousins."
-  :in_laws   => "Two families, and two ways to reckon kin. Each guest sits with their own family, and speaks in its pattern."
-  :crowd     => "Both families have come in force. You may need three remarks at once to place a guest, so keep your pencil sharp."
-  :mingling  => "The guests have mingled, and won't say whose side they're on. Each speaks in the pattern of the family that they belong with."
+table introduction(level: Level) -> Text {
+  :household => "Dinner is served, and the place cards are lost! Work out from the remarks who "
+    + "sits where. Move with the arrows, and type a guest's initial to seat them. ○ "
+    + "is a woman, △ is a man, and ═ is a marriage. This family speaks as English "
+    + "does, which textbooks call the Eskimo pattern."
+  :cousins   => "A bigger family, with the same familiar words. “Uncle” and “cousin” don't say "
+    + "which side of the family. Type an initial with Shift to pencil in a guess."
+  :hawaiian  => "In the Hawaiian pattern, only generation and sex count. Every uncle is a "
+    + "“father”, and every cousin is a “brother” or a “sister”. Choose a remark with "
+    + "Tab, and press Space to light up who its term could mean from your chair."
+  :sudanese  => "The Sudanese pattern has a separate term for each kind of relative. The "
+    + "remarks are exact, so the guests think that a few should be plenty."
+  :iroquois  => "In the Iroquois pattern, a father's brother is a “father” and a mother's "
+    + "sister a “mother”, so their children are siblings. The rest are aunts, uncles "
+    + "and cousins."
+  :in_laws   => "Two families, and two ways to reckon kin. Each guest sits with their own "
+    + "family, and speaks in its pattern."
+  :crowd     => "Both families have come in force. You may need three remarks at once to place "
+    + "a guest, so keep your pencil sharp."
+  :mingling  => "The guests have mingled, and won't say whose side they're on. Each speaks in "
+    + "the pattern of the family that they belong with."
 }
 
 // Says whose chair the cursor is on, and lists its guesses, since a small chair may not show all.
@@ -105,9 +117,11 @@ fn about_light(drawn: Tree, shining: Light) -> Note {
 fn why_unsuitable(told: Party, id: GuestId, chair_id: ChairId) -> Text {
   (guest, chair) = (told.guests[id], told.tree.chairs[chair_id])
   if guest.sex != chair.sex {
-    "{guest.name} is a {guest.sex.noun}, and chair {chair_id + 1} is for a {chair.sex.noun} ({chair.sex.symbol})."
+    "{guest.name} is a {guest.sex.noun}, and chair {chair_id + 1} "
+      + "is for a {chair.sex.noun} ({chair.sex.symbol})."
   } else {
-    "Chair {chair_id + 1} belongs to the {chair.pattern.title} family, and {guest.name} came with the other one."
+    "Chair {chair_id + 1} belongs to the {chair.pattern.title} family, "
+      + "and {guest.name} came with the other one."
   }
 }
 
@@ -115,14 +129,16 @@ fn why_unsuitable(told: Party, id: GuestId, chair_id: ChairId) -> Text {
 fn toast(played: Game) -> Text {
   (told, solution) = (played.puzzle.party, played.puzzle.solution)
   onward = if played.level.next() == played.level { "another wedding" } else { "the next level" }
+  invitation = "Raise a glass, and press Enter for {onward}."
   for remark in told.remarks {
     kin = told.tree.kin(solution[remark.speaker], solution[remark.subject])
       else panic("a remark is about kin")
     if remark.term is :word(:parent | :sibling | :child, _) and not kin.is_immediate() {
       (speaker, subject) = (told.guests[remark.speaker], told.guests[remark.subject])
-      return "So {subject.name}, whom {speaker.name} calls “{remark.term.gloss()}”, is {speaker.sex.possessive} {kin.describe()}. Raise a glass, and press Enter for {onward}."
+      return "So {subject.name}, whom {speaker.name} calls “{remark.term.gloss()}”, "
+        + "is {speaker.sex.possessive} {kin.describe()}. {invitation}"
     }
   }
 
-  "Every remark rings true. Raise a glass, and press Enter for {onward}."
+  "Every remark rings true. {invitation}"
 }

@@ -10,7 +10,8 @@ pub fn nudge(told: Party, given: Hint) -> Note {
   var lines = preface(given), explained = Set<Text>()
   if given.finding is :placed(found) and found.steps.is_empty() {
     lines.push(
-      "Count the chairs that are left for {told.guests[found.guest].name}. You can check your answer with this:"
+      "Count the chairs that are left for {told.guests[found.guest].name}. "
+        + "You can check your answer with this:"
     )
   }
 
@@ -31,7 +32,8 @@ pub fn nudge(told: Party, given: Hint) -> Note {
       lines.push(
         as_seated(told, given.premises, remarks[0]) else panic("a clash is between seated guests")
       )
-      "Hint: {given.doubted.map(guest => told.guests[guest].name).join(" and ")} can't both be in the right chairs"
+      names = given.doubted.map(guest => told.guests[guest].name).join(" and ")
+      "Hint: {names} can't both be in the right chairs"
     }
     :ruled_out(found) =>
       "Hint: is {told.guests[found.guest].name} in the right chair? (h for the answer)"
@@ -81,9 +83,10 @@ fn reasoning(told: Party, given: Hint, found: Deduction) -> List<Text> {
       none => "Whichever free chair {told.guests[other].name} takes"
     }
 
+    name = told.guests[step.guest].name
     only = if known[step.guest] is none { "" } else { "just " }
     lines.push(
-      "{quote(told, remark)} {given_that}, that leaves {only}{list_chairs(step.chairs)} for {told.guests[step.guest].name}."
+      "{quote(told, remark)} {given_that}, that leaves {only}{list_chairs(step.chairs)} for {name}."
     )
     known[step.guest] = list_chairs(step.chairs)
   }
@@ -92,5 +95,6 @@ fn reasoning(told: Party, given: Hint, found: Deduction) -> List<Text> {
 }
 
 fn quote(told: Party, remark: Remark) -> Text {
-  "{told.guests[remark.speaker].name} calls {told.guests[remark.subject].name} “{remark.term.gloss()}”."
+  (speaker, subject) = (told.guests[remark.speaker].name, told.guests[remark.subject].name)
+  "{speaker} calls {subject} “{remark.term.gloss()}”."
 }

@@ -22,7 +22,8 @@ pub fn draw(edit frame: Frame, played: Game) {
   drawn = played.puzzle.party.tree
   needed_columns = max(diagram.min_columns(drawn), min_columns)
   if frame.columns < needed_columns or frame.rows < min_rows {
-    plea = "This tree needs a window of {needed_columns} columns by {min_rows} rows. Make it larger, or press q to quit."
+    plea = "This tree needs a window of {needed_columns} columns by {min_rows} rows. "
+      + "Make it larger, or press Ctrl-C to quit."
     return put_rows(edit frame, 0, wrap_text(plea, frame.columns))
   }
 
@@ -153,7 +154,8 @@ fn draw_remarks(edit frame: Frame, played: Game, remarks: RemarkList, top: Int, 
     if shown == total { "Remarks" } else { "Remarks ({total - shown} more: Tab)" },
   )
   seated = played.board.seats.count(seat => seat is not none)
-  progress = " Level {played.level.number()} of {Level.all.size} · {seated} of {played.board.seats.size} seated "
+  progress = " Level {played.level.number()} of {Level.all.size} "
+    + "· {seated} of {played.board.seats.size} seated "
   frame.put(frame.columns - 2 - tui.display_width(progress), top - 1, progress, Style {})
 }
 

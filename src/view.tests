@@ -101,14 +101,14 @@ test "h nudges, h again shows the chair, and the student still does the seating"
   expect screen_after("dh").contains("?△1")
 }
 
-test "hints lead through every level at 80 by 24, and never hide the tree or lose their end" {
+test "hints lead through every level at 80 by 24, and show in full below the tree" {
   var played = Game.new(random.new(each(0..4)), each(level.Level.all))
   while not played.is_solved() {
     for _ in 0..2 {
       text = type_keys(edit played, "h")
       body = commentary.note(played, played.message).body
       expect text.contains("'s side: ")
-        and text.words().list().join(" ").contains(body.last_bytes(4).trim())
+      expect text.words().list().join("").contains(body.words().list().join(""))
     }
 
     :answer(given) = played.message else panic("the second h gives the answer")

@@ -1,6 +1,5 @@
 // Types into the built program, PROGRAM, on a terminal of its own, and checks what it draws.
-//
-// Keep this to starting, a key or two and quitting. Test whole screens with a ui.Session.
+// It plays the largest level from its hints. Whole screens are tested with a ui.Session.
 import exec
 import net
 import settings
@@ -31,6 +30,16 @@ fn main() {
   wait_for(terminal, edit screen, "Level 1 of 8")
   terminal.add("8".bytes)
   wait_for(terminal, edit screen, "0 of 20 seated")
+  for seated in 1..=20 {
+    terminal.add("hh".bytes)
+    wait_for(terminal, edit screen, " belongs in chair ")
+    shown = screen.frame(0).text()
+    name = shown.cut_text("Hint: ").1 else panic("the hint names nobody")
+    terminal.add(name.first_bytes(1).lower_ascii().bytes)
+    wait_for(terminal, edit screen, "· {seated} of 20 seated")
+    wait_for(terminal, edit screen, if seated < 20 { "── Chair " } else { "Everyone is seated!" })
+  }
+
   terminal.add("q".bytes)
 
   // Read to the end, since it can't end while the terminal's buffer is full.
