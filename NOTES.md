@@ -11,3 +11,15 @@
 4. The light shows everyone that a term could mean from a chair, and nobody else.
 5. Two guests never share a chair, and I win exactly when my seating fits every remark.
 6. One slip of a finger never costs me my work.
+
+## Other rules
+- The bride and groom count as married. Marriages are between a woman and a man, as on the textbook charts.
+- A guest speaks in the pattern of the family whose side their chair is on, even if they married into it. On the last level that pattern isn't shown, and has to be deduced.
+- A guest can't be seated or pencilled in on a chair of the other sex, or on the other family's side if their family is known.
+- No deduction needs more than three remarks at once, and every guest is mentioned in at least one.
+- A remark gets ✓ or ✗ once both of its guests are seated. Nothing else tells a right seat from a wrong one, unless the student asks for a hint.
+- Hints ignore pencilled guesses, and never seat anyone. They deal with mistakes first. A hint uses the solution only to mark wrong seats with ?, so that its reasoning doesn't build on them.
+- Seating a guest on a taken chair makes its guest stand. A chair's guesses come back when it's cleared, and clearing it again rubs them out.
+- Quitting with q or starting another puzzle asks first if there's unfinished work. Ctrl-C doesn't ask.
+- A solved tree can't be changed. Enter goes to the next level, and the last level repeats.
+- A window that's under 60 by 20, or narrower than the tree, shows a request for more room.
