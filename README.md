@@ -31,7 +31,7 @@ Any level fits a terminal of 80 by 24, and the tree grows with the window.
 ## What's proved
 These take the program's own table of who calls whom what as given.
 - Every puzzle has a seating in which each remark is true, and no other seating fits. (Each one is checked as it's made, and the check is proved sufficient.)
-- A hint's conclusion holds in every seating that fits the remarks and the seats it builds on. It never rules out a guest's true chair.
+- A hint that narrows down a guest's chairs never leaves out their true one, whatever mistakes are on the tree.
 - The chairs chosen for the light are exactly those that have its term.
 - Two guests never share a chair, and a full seating wins exactly when it fits every remark.
 - Within a pattern, the words for parents, children, siblings, aunts, uncles and cousins agree from both ends: if she calls him "father", he calls her his child and never his niece.

@@ -170,7 +170,7 @@ fn draw_chair(edit frame: Frame, geometry: Geometry, chair: Chair, number: Int, 
   left = center - width / 2
   outline = look.mark.style else Style { color: palette.color_of(chair.pattern) }
   writing = look.mark.style else if look.name is none { palette.pencil } else { palette.strong }
-  inside = Style { ..writing, reverse: look.has_cursor }
+  inside = if look.has_cursor { palette.cursor } else { writing }
   match geometry.size {
     :small => frame.put(left, row + 1, contents(look, width, "·"), inside)
     :large => {

@@ -63,3 +63,11 @@ test "every chair's number and name show at any size" (
     expect text.contains("No{id.zero_pad(2)}") and text.contains("*{chair.sex.symbol}{id + 1}")
   }
 }
+
+test "the cursor looks the same on any chair, so that the light can't hide it" {
+  var looks = List.filled(6, Look {}), frame = Frame.new(each((18, 6), (30, 9)))
+  looks[0] = Look { name: "Bo", mark: each(Mark.all), has_cursor: true }
+  draw(edit frame, sample_party().tree, looks)
+  highlighted = frame.runs().flat_map(row => row.filter(run => run.style == palette.cursor))
+  expect highlighted.map(run => run.text.trim()) == ["Bo"]
+}

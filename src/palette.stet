@@ -5,6 +5,7 @@ import ./kinship { Pattern }
 pub const faint = Style { dim: true }
 pub const strong = Style { bold: true }
 pub const key = Style { color: :yellow, bold: true }
+pub const cursor = Style { bold: true, reverse: true }
 pub const pencil = Style { italic: true }
 pub const lit = Style { color: :black, background: :yellow }
 pub const right = Style { color: :green, bold: true }
