@@ -1,6 +1,9 @@
 import random
 import ./family { Family }
+import ./kinship { Kin, Sex }
+import ./read_tree { cells, read_tree }
 import ./samples { sample_party }
+import ./textbook
 
 fn picture(drawn: Tree, looks: [Look], columns: Int, rows: Int) -> Text {
   var frame = Frame.new((columns, rows))
@@ -70,4 +73,45 @@ test "the cursor looks the same on any chair, so that the light can't hide it" {
   draw(edit frame, sample_party().tree, looks)
   highlighted = frame.runs().flat_map(row => row.filter(run => run.style == palette.cursor))
   expect highlighted.map(run => run.text.trim()) == ["Bo"]
+}
+
+// Draws a tree, and expects the picture to show the same parents, children, siblings and spouses.
+fn expect_to_read_back(drawn: Tree, mark: Mark, more_columns: Int, more_rows: Int) {
+  var frame = Frame.new((min_columns(drawn) + more_columns, min_rows(drawn) + more_rows))
+  draw(edit frame, drawn, drawn.chairs.map(_ => Look { name: "Cleo", mark }))
+  seen = read_tree(cells(frame))
+  expect seen.chairs.map(chair => chair.sex) == drawn.chairs.map(chair => chair.sex)
+  expect seen.newlyweds == drawn.chairs_where(id => drawn.chairs[id].heads == family.newlyweds)
+  for from in 0..drawn.chairs.size {
+    for to in 0..drawn.chairs.size {
+      if from == to { continue }
+      expect textbook.step(seen.chairs[from], seen.chairs[to])
+        == textbook.step(drawn.chairs[from], drawn.chairs[to])
+    }
+  }
+}
+
+test "the lines that are drawn are the family's ties, at any size" (
+  seed: u32,
+  mark: Mark,
+  more_columns: Slack,
+  more_rows: Slack,
+) {
+  var rng = random.new(seed)
+  hosts = Family.random(edit rng, Sex.all[rng.below(2)], :eskimo, :both_wings, rng.below(23))
+  left = Family.random(edit rng, :female, :eskimo, :one_wing, rng.below(19))
+  right = Family.random(edit rng, :male, :eskimo, :one_wing, rng.below(19))
+  for drawn in [family.one_family_tree(hosts), family.two_family_tree(left, right)] {
+    expect_to_read_back(drawn, mark, more_columns, more_rows / 4)
+  }
+}
+
+test "an aunt and uncle with no children are drawn as married" {
+  relatives: List<Kin> = [
+    Kin { tie: :parents_sibling(:male), sex: :male },
+    Kin { tie: :parents_siblings_spouse(:male, :male), sex: :female },
+  ]
+
+  hosts = Family { newlywed: :female, pattern: :eskimo, outer_parent: each(Sex.all), relatives }
+  expect_to_read_back(family.one_family_tree(hosts), each(Mark.all), each(0, 10, 60), each(0, 9))
 }

@@ -109,7 +109,7 @@ fn shortest_path(chairs: [Chair], from: Size, to: Size) -> Text? {
 }
 
 // Returns the letters for a woman and for a man.
-fn step(from: Chair, to: Chair) -> Text? {
+pub fn step(from: Chair, to: Chair) -> Text? {
   if from.born_in is some(home) {
     if to.heads == home { return "MF" }
     if to.born_in == home { return "ZB" }
