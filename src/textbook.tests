@@ -1,5 +1,6 @@
 // A second account of the four patterns, which the tests compare the program with. It walks the
 // tree by itself, and uses anthropologists' notation, in which FZS is a father's sister's son.
+import ./kinship { Pattern, Sex }
 import ./tree { Chair, Tree }
 
 const step_names: List<(Char, Text)> = [
@@ -68,9 +69,19 @@ const iroquois_words: List<(Text, Text)> = [
 
 pub fn textbook_term(tree: Tree, from: Size, to: Size) -> Text? {
   speaker = tree.chairs[from]
-  path = try shortest_path(tree.chairs, from, to)
-  marked = if speaker.sex is :male { "m{path}" } else { "w{path}" }
-  words = match speaker.pattern {
+  term_for_path(speaker.pattern, speaker.sex, try shortest_path(tree.chairs, from, to))
+}
+
+// What each chair calls each other one.
+pub fn textbook_terms(chairs: [Chair]) -> List<List<Text?>> {
+  List.filled_by(chairs.size, from => List.filled_by(chairs.size, to => {
+    term_for_path(chairs[from].pattern, chairs[from].sex, try shortest_path(chairs, from, to))
+  }))
+}
+
+pub fn term_for_path(pattern: Pattern, speaker: Sex, path: Str) -> Text? {
+  marked = if speaker is :male { "m{path}" } else { "w{path}" }
+  words = match pattern {
     :eskimo | :sudanese => eskimo_words
     :hawaiian => hawaiian_words
     :iroquois => iroquois_words
@@ -78,7 +89,7 @@ pub fn textbook_term(tree: Tree, from: Size, to: Size) -> Text? {
 
   for (word, paths) in words + shared_words {
     if paths.words().any(listed => listed == path or listed == marked) {
-      return if speaker.pattern is :sudanese { spell_out(path) } else { word }
+      return if pattern is :sudanese { spell_out(path) } else { word }
     }
   }
 
@@ -90,7 +101,7 @@ fn spell_out(path: Str) -> Text {
   path.char_list().map(letter => names.get(letter) else panic("an unknown step")).join("'s ")
 }
 
-fn shortest_path(chairs: [Chair], from: Size, to: Size) -> Text? {
+pub fn shortest_path(chairs: [Chair], from: Size, to: Size) -> Text? {
   var reached: List<(Size, Text)> = [(from, "")], at = 0
   while at < reached.size {
     (here, path) = copy reached[at]
