@@ -23,3 +23,4 @@
 - Quitting with q or starting another puzzle asks first if there's unfinished work. Ctrl-C doesn't ask.
 - A solved tree can't be changed. Enter goes to the next level, and the last level repeats.
 - A window that's under 60 by 20, or narrower than the tree, shows a request for more room.
+- In a small window, a long note takes its room from the remarks, and then from what's above them. The remark that Tab has chosen still shows beside its explanation, and Esc puts a hint away.

@@ -131,3 +131,12 @@ pub fn read_note(grid: Grid) -> Note {
 fn unwrap(rows: [Text]) -> Text {
   rows.map(row => row.trim()).join(" ").replace("- ", "-").trim()
 }
+
+// Reads "chair 3, 4 or 7", or "nobody", as positions on the tree.
+pub fn read_chairs(text: Str) -> List<Size> {
+  if text == "nobody" { return [] }
+  numbers = text.strip_prefix("chair ") else panic("{text} isn't a list of chairs")
+  numbers.replace(" or ", ", ").split_text(", ").map(number => {
+    Size((number.to_int() else panic("{number} isn't a chair")) - 1)
+  })
+}

@@ -76,6 +76,8 @@ pub fn RemarkList.full_height(self) -> Int {
   height
 }
 
+pub fn RemarkList.selected_height(self) -> Int { @entries[@selected].rows.size }
+
 // Returns how many remarks it drew.
 pub fn RemarkList.draw(self, edit frame: Frame) -> Size {
   if frame.rows == 0 { return 0 }

@@ -40,8 +40,16 @@ pub fn draw(edit frame: Frame, played: Game) {
   // The note takes the rows that it needs from the remarks, and then from whatever is above them.
   note = commentary.note(played, played.message)
   body = wrap_text(note.body, frame.columns)
-  remarks_top = tree_rows + guests.size + 2
-  note_top = max(min(frame.rows - 2 - body.size, remarks_top + remarks.full_height()), 0)
+  below_guests = tree_rows + guests.size + 2
+  note_top = max(min(frame.rows - 2 - body.size, below_guests + remarks.full_height()), 0)
+
+  // The usual note doesn't quote its remark, so that moves up over the guests if it has to.
+  remarks_top = if played.message is :usual {
+    min(below_guests, note_top - remarks.selected_height())
+  } else {
+    below_guests
+  }
+
   draw_remarks(edit frame, played, remarks, remarks_top, max(note_top - remarks_top, 0))
   frame.put_frame(0, note_top, Frame.new((frame.columns, frame.rows - note_top)))
   draw_rule(edit frame, note_top, note.heading)

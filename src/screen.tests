@@ -1,6 +1,7 @@
 // These tests play from the screen alone, and judge it by the textbook.
-import ./read_screen { press, read_chart, read_guests, read_note }
-import ./student { fresh_game, study }
+import random
+import ./read_screen { press, read_chairs, read_chart, read_guests, read_note, read_remarks }
+import ./student { Student, chairs_marked, fresh_game, keys_to_reach, study }
 
 // The least window that the game will show this puzzle in.
 fn smallest_window(played: Game) -> (Int, Int) {
@@ -44,5 +45,72 @@ test "each chair and each guest is shown with the pattern that they speak" {
     // A color mustn't give away a guest who is hiding their side.
     expect shown.color
       == if played.level is :mingling { :usual } else { palette.color_of(chair.pattern) }
+  }
+}
+
+// Goes once around the remarks, and expects each to show, with the mark that it has earned.
+fn expect_true_marks(edit played: Game, reader: Student, size: (Int, Int)) {
+  var grid = press(edit played, "", size)
+  seats = reader.seats_on(grid)
+  for clue in reader.clues {
+    [shown] = read_remarks(grid).filter(remark => remark.is_selected)
+      else panic("the selected remark isn't showing")
+    expect reader.clue(shown.speaker, shown.subject, shown.term) == clue
+    expect shown.mark == match (seats[clue.speaker], seats[clue.subject]) {
+      (some(from), some(to)) => if reader.is_true(clue, from, to) { '✓' } else { '✗' }
+      else => '·'
+    }
+
+    grid = press(edit played, "\t", size)
+  }
+}
+
+test "the names, the list of guests and each ✓ or ✗ follow the seating, right or wrong" {
+  seed = each(6..12)
+  var played = fresh_game(seed, each(Level.all)), rng = random.new(seed)
+  size = each(smallest_window(played), (80, 24))
+  reader = study(edit played, size)
+  grid = reader.seat_at_random(edit played, edit rng, reader.guests.size - 1, size)
+  seats = reader.seats_on(grid)
+  for id, guest in played.puzzle.party.guests {
+    expect seats[reader.guest_named(guest.name)] == played.board.seats[id]
+  }
+
+  expect read_guests(grid).map(guest => guest.is_struck_out) == seats.map(seat => seat is not none)
+  expect read_chart(grid).looks.all(look => look.mark is none)
+  expect_true_marks(edit played, reader, size)
+}
+
+test "in the smallest window, a long explanation doesn't hide the remark that it's about" {
+  var played = fresh_game(29, :mingling), rng = random.new(29)
+  reader = study(edit played)
+  _ = reader.seat_at_random(edit played, edit rng, 19)
+  expect_true_marks(edit played, reader, (60, 20))
+}
+
+test "from any chair, the light goes through every term, and stars just those that it means" {
+  var played = fresh_game(12, each(Level.all))
+  is_inward = each(false, true)
+  reader = study(edit played)
+  for chair in 0..reader.chairs.size {
+    said = if is_inward { reader.terms.map(row => row[chair]) } else { copy reader.terms[chair] }
+    var unseen = Set.of(said.filter_map(term => term))
+    arrows = keys_to_reach(press(edit played, "\x1b"), chair)
+    _ = press(edit played, if is_inward { "{arrows} /" } else { "{arrows} " })
+    while not unseen.is_empty() {
+      grid = press(edit played, ".")
+      heading = read_note(grid).heading
+      [_, term, ending] =
+        heading.replace("”", "“").split_text("“").list() else panic("the heading is {heading}")
+      expect unseen.swap_remove(term)
+
+      meant = played.puzzle.party.tree.chairs_where(other => said[other] == term)
+      expect chairs_marked(grid, '*') == meant and chairs_marked(grid, '@') == [chair]
+      expect read_chairs(ending.trim_prefix(if is_inward { " to " } else { " could mean " }))
+        == meant
+      expect heading.starts_with(
+        if is_inward { "Chair {chair + 1} is " } else { "From chair {chair + 1}, " }
+      )
+    }
   }
 }

@@ -1,5 +1,5 @@
 // A student who has just the screen and the textbook to go on.
-import random
+import random { Rng }
 import ./game { Game }
 import ./kinship { Pattern }
 import ./level { Level }
@@ -124,4 +124,26 @@ pub fn Student.seat(
 pub fn Student.seats_on(self, grid: Grid) -> List<Size?> {
   looks = read_chart(grid).looks
   @guests.map(guest => looks.find_where(look => look.writing == guest.name))
+}
+
+// Seats this many guests, about half of them rightly. One may displace another. Returns the screen.
+pub fn Student.seat_at_random(
+  self,
+  edit played: Game,
+  edit rng: Rng,
+  count: Size,
+  size: (Int, Int) = (80, 24),
+) -> Grid {
+  solution = @seatings()[0]
+  for guest in rng.sample(List.filled_by(solution.size, id => Size(id)), count) {
+    chairs = @chairs_for(guest)
+    chair = if rng.chance(0.5) { solution[guest] } else { chairs[rng.below(chairs.size)] }
+    _ = @seat(edit played, guest, chair, size)
+  }
+
+  press(edit played, "", size)
+}
+
+pub fn chairs_marked(grid: Grid, mark: Char) -> List<Size> {
+  read_chart(grid).looks.filter(look => look.mark == mark).map(look => Size(look.number - 1))
 }
