@@ -1,5 +1,6 @@
 import random
 import ./family { Family }
+import ./read_meaning { expect_explained }
 
 fn terms_in_use(pattern: Pattern) -> List<Term> {
   var rng = random.new(1), terms = List<Term>()
@@ -35,4 +36,15 @@ test "a speaker who may be of either family gets both meanings" {
     == "Eskimo “cousin” means a child of any aunt or uncle. Hawaiian speakers never say “cousin”."
   expect explain([:eskimo, :hawaiian], :word(:spouse, :female))
     == "In both patterns, “wife” means only one's own wife."
+}
+
+test "an explanation names just the relatives that the textbook's term covers" {
+  terms = Set.of(Pattern.all.flat_map(pattern => terms_in_use(pattern)))
+  expect terms.size == 71  // There are 23 words and 48 Sudanese descriptions.
+
+  (one, other) = (each(Pattern.all), each(Pattern.all))
+  patterns: List<Pattern> = if one == other { [one] } else { [one, other] }
+  for term in terms {
+    expect_explained(explain(patterns, term), patterns, term.gloss())
+  }
 }

@@ -96,7 +96,27 @@ pub fn term_for_path(pattern: Pattern, speaker: Sex, path: Str) -> Text? {
   none
 }
 
-fn spell_out(path: Str) -> Text {
+// Returns the paths to all whom a term covers, in order. Each begins with the speaker's m or w.
+pub fn paths_called(pattern: Pattern, term: Str) -> List<Text> {
+  var covered = List<Text>()
+  for (_, paths) in eskimo_words + shared_words {
+    for path in paths.words() {
+      for speaker in speakers_of(path) {
+        sex: Sex = if speaker == "m" { :male } else { :female }
+        if term_for_path(pattern, sex, path) == term { covered.push("{speaker}{path}") }
+      }
+    }
+  }
+
+  covered.sorted()
+}
+
+// Only a woman has a husband on these charts, and only a man has a wife.
+pub fn speakers_of(path: Str) -> List<Text> {
+  if path.starts_with("H") { ["w"] } else if path.starts_with("W") { ["m"] } else { ["m", "w"] }
+}
+
+pub fn spell_out(path: Str) -> Text {
   names = Map.of_pairs(step_names)
   path.char_list().map(letter => names.get(letter) else panic("an unknown step")).join("'s ")
 }
