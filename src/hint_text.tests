@@ -1,4 +1,11 @@
-import ./samples { sample_puzzle }
+import random
+import ./game { Game }
+import ./level { Level }
+import ./read_hint { expect_last_chair, expect_steps_to_follow, expect_terms_explained, true_tie }
+import ./read_screen { press, read_chart, read_note }
+import ./read_tree { Grid }
+import ./samples { sample_party, sample_puzzle }
+import ./student { Clue, Student, chairs_marked, fresh_game, keys_to_reach, study }
 
 fn notes(seats: [Size?]) -> (Note, Note) {
   played = sample_puzzle()
@@ -31,4 +38,140 @@ test "mistakes are explained" {
   (_, moving) = notes([none, none, 2, 0, none, none])
   expect moving.heading == "Hint: Dev has to move"
     and moving.body.contains("leaves chair 2 for Dev")
+}
+
+test "a hint of two steps explains both terms, and says what the first step showed" {
+  var told = sample_party()
+  told.remarks = [
+    Remark { speaker: 1, subject: 3, term: :word(:sibling, :male) },
+    Remark { speaker: 3, subject: 0, term: :word(:spouse, :female) },
+  ]
+
+  found = deduction.next_seat(told, told.nobody_seated(), 3) else panic("two steps seat Dev")
+  given = Hint { finding: :placed(found), doubted: [], premises: told.nobody_seated() }
+  expect nudge(told, given).body.lines() == [
+    "Bo calls Dev “brother”. Iroquois “brother” means one's brother, father's brother's son or mother's sister's son.",
+    "Dev calls Ada “wife”. Iroquois “wife” means only one's own wife.",
+  ]
+
+  expect answer(told, given).body.lines() == [
+    "Bo calls Dev “brother”. Whichever free chair Bo takes, that leaves chair 1 or 2 for Dev.",
+    "Dev calls Ada “wife”. Whichever free chair Ada takes, that leaves just chair 2 for Dev.",
+  ]
+}
+
+fn stand_up(edit played: Game, chair: Size) {
+  arrows = keys_to_reach(press(edit played, ""), chair)
+  _ = press(edit played, "{arrows}x")
+}
+
+// Checks a hint that two seats clash, and clears them.
+fn follow_clash(edit played: Game, reader: Student, shown: Grid) {
+  (seats, note) = (reader.seats_on(shown), read_note(shown))
+  (explained, some(tie)) = note.body.cut_text(" As seated,") else panic("it doesn't say why")
+  [clue] = expect_terms_explained(reader, explained) else panic("a clash has one remark")
+  expect true_tie(reader, seats, clue) == "As seated,{tie}"
+
+  (some(from), some(to)) = (seats[clue.speaker], seats[clue.subject]) else panic("one is standing")
+  expect not reader.is_true(clue, from, to) and chairs_marked(shown, '?') == [from, to].sorted()
+  names = "{reader.guests[clue.speaker].name} and {reader.guests[clue.subject].name}"
+  expect note.heading == "Hint: {names} can't both be in the right chairs"
+  for chair in [from, to] { stand_up(edit played, chair) }
+}
+
+const doubts = "The remarks don't bear out any seat that's marked ?, so count it as free. "
+
+// Checks a nudge and its answer, and does as they say. Returns the remarks of the answer's steps.
+fn follow_deduction(
+  edit played: Game,
+  reader: Student,
+  solution: [Size],
+  nudged: Grid,
+) -> List<Clue> {
+  answered = press(edit played, "h")
+  (first, second, seats) = (read_note(nudged), read_note(answered), reader.seats_on(nudged))
+
+  // Just the wrong seats are doubted, and both notes say to disregard them.
+  doubted = chairs_marked(nudged, '?')
+  for guest, seat in seats {
+    if seat is some(chair) { expect doubted.has(chair) == (chair != solution[guest]) }
+  }
+
+  expect doubted.all(chair => seats.has(chair)) and chairs_marked(answered, '?') == doubted
+  for note in [first, second] {
+    expect note.body.starts_with(doubts) == (not doubted.is_empty())
+  }
+
+  premises =
+    seats.map(seat => if seat is some(chair) and not doubted.has(chair) { seat } else { none })
+
+  name = second.heading.words().get(1) else panic("the hint names nobody")
+  guest = reader.guest_named(name)
+  counting = "Count the chairs that are left for {name}. You can check your answer with this: "
+  (nudging, answering) = (first.body.trim_prefix(doubts), second.body.trim_prefix(doubts))
+  explained = expect_terms_explained(reader, nudging.trim_prefix(counting))
+  found = if nudging.starts_with(counting) {
+    expect explained.all(clue => clue.speaker == guest or clue.subject == guest)
+    expect_last_chair(reader, premises, guest, answering)
+  } else {
+    expect_steps_to_follow(reader, premises, answering)
+  }
+
+  expect found.guest == guest and found.clues.all(clue => explained.has(clue))
+  expect chairs_marked(nudged, '*').is_empty()
+  expect chairs_marked(answered, '*') == found.chairs.filter(chair => not doubted.has(chair))
+  expect reader.seats_on(answered) == seats
+
+  if second.heading == "Hint: {name} has to move" {
+    expect first.heading == "Hint: is {name} in the right chair? (h for the answer)"
+    chair = seats[guest] else panic("{name} isn't seated")
+    expect not found.chairs.has(chair)
+    stand_up(edit played, chair)
+  } else {
+    expect first.heading == "Hint: where can {name} sit? (h for the answer)"
+    expect found.chairs == [solution[guest]]
+      and read_chart(answered).looks[solution[guest]].has_cursor
+    expect second.heading == "Hint: {name} belongs in chair {solution[guest] + 1}"
+    _ = reader.seat(edit played, guest, solution[guest])
+  }
+
+  found.clues
+}
+
+// Seats some guests at random, and then follows hints to the end. Returns each answer's remarks.
+fn follow_hints(edit played: Game, reader: Student, seed: Int) -> List<List<Clue>> {
+  var rng = random.new(seed), answers = List<List<Clue>>()
+  solution = reader.seatings()[0]
+  _ = reader.seat_at_random(edit played, edit rng, seed % 3 * solution.size / 3)
+  for _ in 0..=2 * solution.size {
+    shown = press(edit played, "h")
+    heading = read_note(shown).heading
+    if heading == "♥ Everyone is seated! ♥" { return answers }
+    if heading.contains("can't both") {
+      follow_clash(edit played, reader, shown)
+    } else {
+      answers.push(follow_deduction(edit played, reader, solution, shown))
+    }
+  }
+
+  panic("the hints go around in circles")
+}
+
+test "each sentence of a hint is true, and each term is explained in its speaker's pattern" {
+  level = each(Level.all)
+  var longest = 0, has_crossed_families = false
+  for seed in 0..9 {
+    var played = fresh_game(seed, level)
+    reader = study(edit played)
+    for clues in follow_hints(edit played, reader, seed) {
+      longest = max(longest, clues.size)
+      if clues.any(clue => reader.patterns_of(clue.speaker) != reader.patterns_of(clue.subject)) {
+        has_crossed_families = true
+      }
+    }
+  }
+
+  // These puzzles have to include the cases in which a slip would show.
+  expect longest >= if level is :mingling { 3 } else { level.min_steps }
+  expect has_crossed_families == (level.hosts is :two_families)
 }
