@@ -1,5 +1,11 @@
-import ./samples { sample_game, sample_party, sample_solution, seat_at }
+import random
 import ./phrases
+import ./read_hint { true_tie }
+import ./read_meaning { expect_explained }
+import ./read_screen { press, read_chart, read_note }
+import ./samples { sample_game, sample_party, sample_solution, seat_at }
+import ./student { fresh_game, keys_to_reach, study }
+import ./textbook { shortest_path, spell_out }
 
 fn current(played: Game) -> Note { note(played, played.message) }
 
@@ -30,4 +36,99 @@ test "the toast tells who the father really was" {
   for guest, chair in sample_solution { seat_at(edit played, guest, chair) }
   expect current(played).body
     .starts_with("So Bo, whom Ada calls “father”, is her father's brother.")
+}
+
+const right = "\x1b[C"
+
+test "Tab explains each remark in its speaker's pattern, and says truly how its guests are seated" {
+  seed = each(0..4)
+  var played = fresh_game(seed, each(Level.all)), rng = random.new(seed)
+  reader = study(edit played)
+  var grid = reader.seat_at_random(edit played, edit rng, reader.guests.size - 1)
+  seats = reader.seats_on(grid)
+  for clue in reader.clues {
+    (body, tie) = (read_note(grid).body, true_tie(reader, seats, clue) else "")
+    expect body.ends_with(tie)
+    expect_explained(body.trim_suffix(tie), reader.patterns_of(clue.speaker), clue.term)
+    grid = press(edit played, "\t")
+  }
+}
+
+test "the light's term is explained in the patterns of those who might say it" {
+  var played = fresh_game(0, each(Level.all))
+  chairs = study(edit played).chairs
+  patterns = Set.of(chairs.map(chair => chair.pattern)).keys()
+  for chair in chairs {
+    for (keys, speakers) in [(".", List.filled(1, chair.pattern)), ("/", copy patterns)] {
+      shown = read_note(press(edit played, keys))
+      term = shown.heading.replace("”", "“").split_text("“").get(1) else panic("there's no term")
+      expect_explained(shown.body, speakers, term)
+    }
+
+    _ = press(edit played, "\x1b{right}")
+  }
+}
+
+test "each chair is named by its true tie to the newlywed on its side" {
+  var played = fresh_game(each(0..3), each(Level.all))
+  seen = read_chart(press(edit played, "\x1b"))
+  for id, chair in seen.chairs {
+    ties = seen.newlyweds.filter_map(newlywed => {
+      path = try shortest_path(seen.chairs, newlywed, id)
+      if path.starts_with("H") or path.starts_with("W") { return none }
+      title = if seen.chairs[newlywed].sex is :female { "the bride" } else { "the groom" }
+      if path.is_empty() { "{title}" } else { "{title}'s {spell_out(path)}" }
+    })
+
+    expect ties.size == 1
+    expect read_note(press(edit played, "")).heading == "Chair {id + 1}: {ties[0]}"
+    _ = press(edit played, right)
+  }
+}
+
+test "a guest is refused just the chairs that the screen rules out, and the reason is true" {
+  var played = fresh_game(0, each(Level.cousins, Level.in_laws, Level.mingling))
+  reader = study(edit played)
+  for id, chair in reader.chairs {
+    _ = press(edit played, keys_to_reach(press(edit played, ""), id))
+    for guest_id, guest in reader.guests {
+      grid = press(edit played, guest.name.first_bytes(1).lower_ascii())
+      is_allowed = reader.chairs_for(guest_id).has(id)
+      expect reader.seats_on(grid)[guest_id] == if is_allowed { some(id) } else { none }
+      if is_allowed {
+        _ = press(edit played, "u")
+      } else if guest.sex == chair.sex {
+        expect read_note(grid).body
+          == "Chair {id + 1} belongs to the {chair.pattern.title} family, and {guest.name} came with the other one."
+      } else {
+        expect read_note(grid).body.starts_with(
+          "{guest.name} is a {guest.sex.noun}, and chair {id + 1} is for a {chair.sex.noun}"
+        )
+      }
+    }
+  }
+}
+
+test "a level's introduction names the pattern that its family speaks" {
+  var played = fresh_game(0, each(Level.household, Level.hawaiian, Level.sudanese, Level.iroquois))
+  grid = press(edit played, "")
+  expect read_note(grid).body.contains("{read_chart(grid).chairs[0].pattern.title} pattern")
+}
+
+test "the toast is true" {
+  var played = fresh_game(each(0..4), each(Level.hawaiian, Level.iroquois))
+  reader = study(edit played)
+  solution = reader.seatings()[0]
+  for guest, chair in solution { _ = reader.seat(edit played, guest, chair) }
+  body = read_note(press(edit played, "")).body
+  expect reader.clues.any(clue => {
+    (speaker, subject) = (reader.guests[clue.speaker], reader.guests[clue.subject])
+    path = shortest_path(reader.chairs, solution[clue.speaker], solution[clue.subject])
+      else panic("a remark is about kin")
+    whose = if speaker.sex is :female { "her" } else { "his" }
+    path.size > 1
+      and body.starts_with(
+        "So {subject.name}, whom {speaker.name} calls “{clue.term}”, is {whose} {spell_out(path)}."
+      )
+  })
 }
