@@ -17,6 +17,19 @@ spec fn allows(options: [List<ChairId>], seating: [ChairId]) -> Bool {
     and every guest in 0..seating.size { options[guest].has(seating[guest]) }
 }
 
+// Each step is about one of its remark's two guests, and neither a step nor the conclusion leaves
+// out its guest's chair in this seating.
+pub spec fn is_true_of(party: Party, found: Deduction, seating: [ChairId]) -> Bool {
+  found.guest < seating.size
+    and found.chairs.has(seating[found.guest])
+    and every step in found.steps {
+      step.remark < party.remarks.size
+        and party.remarks[step.remark].involves(step.guest)
+        and step.guest < seating.size
+        and step.chairs.has(seating[step.guest])
+    }
+}
+
 // Returns a shortest deduction that seats one more guest.
 pub fn next_seat(party: Party, seats: [ChairId?], max_steps: Size) -> Deduction? {
   deduce(party, seats, max_steps, (_, chairs) => chairs.size == 1)
@@ -31,9 +44,15 @@ pub fn deduce(
 ) -> Deduction? {
   claim every seating: List<ChairId> {
     if fits(party, seating) and completes(seating, seats) and result is some(found) {
-      found.guest < seating.size and found.chairs.has(seating[found.guest])
+      is_true_of(party, found, seating)
     }
   }
+
+  claim if result is some(found) {
+    found.guest < seats.size and seats[found.guest] is none and is_enough(found.guest, found.chairs)
+  }
+
+  claim if result is some(found) { found.steps.size <= max_steps }
 
   var options = List.filled_by(party.guests.size, guest => open_chairs(party, seats, guest))
   for guest, chairs in options {
@@ -84,9 +103,15 @@ fn extend(
   claim options == old options
   claim every seating: List<ChairId> {
     if fits(party, seating) and allows(old options, seating) and result is some(found) {
-      found.guest < seating.size and found.chairs.has(seating[found.guest])
+      is_true_of(party, found, seating)
     }
   }
+
+  claim if result is some(found) {
+    found.guest < seats.size and seats[found.guest] is none and is_enough(found.guest, found.chairs)
+  }
+
+  claim if result is some(found) { found.steps.size <= max(steps_left, 1) }
 
   for index, remark in party.remarks {
     if previous is some(linked) and not remark.involves(linked) { continue }

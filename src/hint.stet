@@ -1,5 +1,5 @@
 // Chooses what to point out to a student who is stuck.
-import ./deduction { Deduction }
+import ./deduction { Deduction, is_true_of }
 import ./party { GuestId, Seats, completes }
 import ./puzzle { Puzzle, max_steps }
 import ./tree { ChairId }
@@ -18,9 +18,35 @@ pub fn find(played: Puzzle, seats: [ChairId?]) -> Hint {
   require seats.size == played.solution.size
   require any guest in 0..seats.size { seats[guest] != played.solution[guest] }
 
-  // A hint never rules out a guest's true chair, or sends them to another.
+  // No step of a hint rules out a guest's true chair, and there are three steps at most.
   claim if result.finding is :placed(found) | :ruled_out(found) {
-    found.chairs.has(played.solution[found.guest])
+    is_true_of(played.party, found, played.solution) and found.steps.size <= 3
+  }
+
+  // It only sends a guest to their true chair, and only moves one who is in a wrong chair.
+  claim if result.finding is :placed(found) {
+    found.chairs == [played.solution[found.guest]]
+      and seats[found.guest] != played.solution[found.guest]
+  }
+
+  claim if result.finding is :ruled_out(found) {
+    seats[found.guest] is some(chair) and not found.chairs.has(chair)
+  }
+
+  // Two guests only clash if they're both seated, and one of them wrongly.
+  claim if result.finding is :clash(index) {
+    result.doubted.all(guest => seats[guest] is not none)
+      and result.doubted.any(guest => seats[guest] != played.solution[guest])
+      and played.party.verdict(played.party.remarks[index], seats) == false
+  }
+
+  // Any other hint doubts just the wrong seats, and builds on just the right ones.
+  claim if result.finding is not :clash(_) {
+    result.premises.size == seats.size and every guest in 0..seats.size {
+      result.doubted.has(guest)
+          == (seats[guest] is not none and seats[guest] != played.solution[guest])
+        and result.premises[guest] == if result.doubted.has(guest) { none } else { seats[guest] }
+    }
   }
 
   told = played.party
