@@ -82,3 +82,29 @@ test "from any start, right or wrong, doing as the hints say solves the puzzle" 
     }
   }
 }
+
+// A hint is reasoned from the right seats alone, so these are all the cases that a puzzle has.
+fn expect_a_hint(played: Puzzle, is_seated: fn(GuestId) -> Bool) {
+  seats: Seats = List.filled_by(played.solution.size, guest => {
+    if is_seated(guest) { played.solution[guest] } else { none }
+  })
+
+  if seats.has(none) { expect find(played, seats).finding is :placed(_) }
+}
+
+test "up to level 5, there's a hint whichever guests have been seated rightly" {
+  var rng = random.new(each(0..3))
+  played = generator.generate(edit rng, level.numbered(each(1..=5)))
+  for chosen in 0..1 << played.solution.size {
+    expect_a_hint(played, guest => ((chosen >> guest) & 1) == 1)
+  }
+}
+
+test "in a larger party, there's a hint for guests who were seated rightly at random" (seed: u32) {
+  var rng = random.new(seed)
+  played = generator.generate(edit rng, level.numbered(6 + rng.below(3)))
+  for count in 0..played.solution.size {
+    chairs = rng.sample(played.solution, count)
+    expect_a_hint(played, guest => chairs.has(played.solution[guest]))
+  }
+}

@@ -12,8 +12,17 @@ pub type Puzzle { pub readonly party: Party, pub readonly solution: List<ChairId
     if fits(@party, seating) { seating == @solution }
   }
 
-// Returns none unless the party can be seated from a blank tree without a guess.
+  // Everyone is mentioned, so that a hint about them always has a term to explain.
+  claim every guest in 0..@party.guests.size {
+    @party.remarks.any(remark => remark.involves(guest))
+  }
+
+// Returns none unless everyone is mentioned, and can be seated from a blank tree without a guess.
 pub fn Puzzle.of(take party: Party) -> Puzzle? {
+  for guest in 0..party.guests.size {
+    if not party.remarks.any(remark => remark.involves(guest)) { return none }
+  }
+
   solution = try deduction.solve(party, max_steps)
   if party.accepts(solution) { Puzzle { party, solution } } else { none }
 }
