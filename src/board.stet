@@ -13,6 +13,19 @@ pub type Board { pub readonly seats: Seats, pub readonly guesses: List<Guess> = 
 
 pub fn Board.new(party: Party) -> Board { Board { seats: party.nobody_seated() } }
 
+// The board has a seat for each guest, and nobody is in a chair that's for the other sex or family.
+pub spec fn Board.is_for(self, party: Party) -> Bool {
+  @seats.size == party.guests.size and every guest in 0..@seats.size {
+    if @seats[guest] is some(chair) {
+      chair < party.tree.chairs.size and party.guests[guest].suits(party.tree.chairs[chair])
+    }
+  }
+}
+
+pub spec fn Board.is_blank(self) -> Bool {
+  @guesses.size == 0 and every seat in @seats { seat is none }
+}
+
 pub fn Board.occupant(self, chair: ChairId) -> GuestId? { @seats.find(chair) }
 
 // Moves a guest to a chair. Whoever was in it stands up, and nobody else moves.
@@ -36,6 +49,9 @@ pub fn Board.guesses_at(self, chair: ChairId) -> List<GuestId> {
 
 // Makes a chair's guest stand up, or if it's empty, rubs out its guesses.
 pub fn Board.clear(edit self, chair: ChairId) {
+  claim @seats == (old @seats).map(seat => if seat == chair { none } else { seat })
+  claim every guess in old @guesses { guess.chair == chair or @guesses.has(guess) }
+
   if @occupant(chair) is some(sitter) {
     @seats[sitter] = none
   } else {
@@ -63,4 +79,21 @@ pub fn Board.solves(self, played: Puzzle) -> Bool {
 
 spec fn is_seated_as(seats: [ChairId?], seating: [ChairId]) -> Bool {
   seats.size == seating.size and every guest in 0..seats.size { seats[guest] == seating[guest] }
+}
+
+pub spec fn Board.has_false_remark(self, party: Party) -> Bool {
+  any remark in party.remarks {
+    @seats[remark.speaker] is some(from)
+      and @seats[remark.subject] is some(to)
+      and party.tree.term(from, to) != remark.term
+  }
+}
+
+// A student who has seated everyone, and hasn't won, can always find a remark that says why.
+pub proof fn a_wrong_seating_shows(board: Board, played: Puzzle) {
+  require board.is_for(played.party)
+  claim board.seats.has(none) or board.solves(played) or board.has_false_remark(played.party)
+
+  spec seating = board.seats.map(seat => seat else 0)
+  prove if not board.seats.has(none) { is_seated_as(board.seats, seating) }
 }

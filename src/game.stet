@@ -1,6 +1,6 @@
 // The state of play, and what the student can do to it. This module knows nothing about the screen.
 import random { Rng }
-import ./board { Board, Guess }
+import ./board { Board, Guess, a_wrong_seating_shows }
 import ./generator
 import ./hint { Hint }
 import ./level { Level }
@@ -57,6 +57,14 @@ pub type Game {
   pub readonly is_help_open: Bool = false,
   pub readonly has_quit: Bool = false,
 }
+  claim @board.is_for(@puzzle.party)
+  claim every earlier in @history { earlier.is_for(@puzzle.party) }
+  // Undo leads all the way back to a blank tree.
+  claim if @history.size == 0 { @board.is_blank() } else { @history[0].is_blank() }
+  // The toast only shows for a seating that has won.
+  claim if @message is :solved { @board.solves(@puzzle) }
+  // When the game says that a remark is marked ✗, one is.
+  claim if @message is :misseated { @board.has_false_remark(@puzzle.party) }
 
 pub fn Game.new(take rng: Rng, level: Level) -> Game {
   fresh = generator.generate(edit rng, level)
@@ -70,7 +78,63 @@ pub fn Game.playing(take puzzle: Puzzle, level: Level, take rng: Rng) -> Game {
 
 pub fn Game.is_solved(self) -> Bool { @board.solves(@puzzle) }
 
+// The student has neither quit nor moved on.
+spec fn Game.is_same_puzzle(self, before: Game) -> Bool {
+  @puzzle == before.puzzle and @has_quit == before.has_quit
+}
+
+spec fn Game.is_untouched(self, before: Game) -> Bool {
+  @is_same_puzzle(before) and @board == before.board and @history == before.history
+}
+
 pub fn Game.act(edit self, action: Action) {
+  spec before = old self
+  spec is_agreed = action is :confirm and before.message is :confirming(_)
+
+  // Unfinished work is only left behind by two keys in a row: one to leave, and one to confirm.
+  claim if not before.board.is_blank() and not before.is_solved() and not is_agreed {
+    @is_same_puzzle(before)
+  }
+
+  claim if @message is :confirming(departure) {
+    action == :leave(departure) and @is_untouched(before)
+  }
+
+  // Each change to the tree is recorded, and undo takes back just the latest.
+  claim if action is :seat(_) | :pencil(_) | :clear {
+    @is_untouched(before)
+      or (not before.is_solved()
+        and @is_same_puzzle(before)
+        and @history == before.history + [before.board])
+  }
+
+  claim if action is :undo {
+    if before.is_solved() or before.history.size == 0 {
+      @is_untouched(before)
+    } else {
+      @is_same_puzzle(before) and @history + [@board] == before.history
+    }
+  }
+
+  // Nothing else changes it, so a hint never seats anyone.
+  claim if action is not :seat(_) | :pencil(_) | :clear | :undo | :leave(_) | :confirm {
+    @is_untouched(before)
+  }
+
+  claim if action is :leave(_) | :confirm {
+    @is_untouched(before) or @has_quit or @board.is_blank()
+  }
+
+  // A hint never outlasts the seating that it was reasoned from.
+  claim if @message is :nudge(_) | :answer(_) {
+    @puzzle == before.puzzle and @board == before.board
+  }
+
+  // A guest can always be put in a chair that suits them.
+  claim if action is :seat(guest) and not before.is_solved() and before.suits_cursor(guest) {
+    @board.seats[guest] == before.cursor
+  }
+
   // Any other key withdraws the question, so that a later Enter can't answer it by accident.
   asked = if @message is :confirming(departure) { some(departure) } else { none }
   if @message is :confirming(_) | :unsuitable(_, _) | :occupied(_) { @message = :usual }
@@ -142,6 +206,8 @@ type Change = seat(GuestId) | toggle_guess(GuestId) | clear
 
 // Changes the chair at the cursor, in a way that can be undone. A solved tree stays as it is.
 fn Game.write(edit self, change: Change) {
+  proved require if change is :seat(guest) { @suits_cursor(guest) }
+
   if @is_solved() { return }
   var draft = @board
   match change {
@@ -151,14 +217,16 @@ fn Game.write(edit self, change: Change) {
   }
 
   if draft == @board { return }
-  @history.push(replace(edit @board, draft))
-  @message = if @is_solved() {
+  proof a_wrong_seating_shows(draft, @puzzle)
+  @message = if draft.solves(@puzzle) {
     :solved
-  } else if @board.seats.has(none) {
+  } else if draft.seats.has(none) {
     :usual
   } else {
     :misseated
   }
+
+  @history.push(replace(edit @board, draft))
 }
 
 fn Game.undo(edit self) {
