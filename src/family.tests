@@ -47,3 +47,11 @@ test "chairs never overlap, and nobody sits between a couple" (seed: u32, count:
     }
   }
 }
+
+test "the terms are the textbook's when relatives stay at home" (
+  seed: u32,
+  left: Pattern,
+  right: Pattern,
+) {
+  for drawn in random_trees(seed, left, right, seed % 10) { expect_textbook_terms(drawn) }
+}

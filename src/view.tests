@@ -148,3 +148,34 @@ test "a full tree that's wrong says so" {
   text = screen_after(["d", "b", "c", "e", "a", "f"].join(right))
   expect text.contains("there's muttering") and text.contains("✗ △Finn: △Dev is my father-in-law")
 }
+
+test "no one key loses work: the seating stays, or u brings it back" {
+  var played = sample_game()
+  _ = type_keys(edit played, "Db{right}")
+  before = played
+
+  // These are all the keys of one byte but Ctrl-C and Ctrl-Z, which are the terminal's, and u.
+  byte = u8(each(0..128))
+  if byte is 3 | 26 | 'u' { return }
+  _ = type_keys(edit played, "{Char(byte)}".repeat(if byte is 'q' | 'n' { 2 } else { 1 }))
+  expect not played.has_quit and played.puzzle == before.puzzle
+  if played.board != before.board { _ = type_keys(edit played, "u") }
+  expect played.board == before.board
+}
+
+test "the other arrows move, and Backspace and Delete clear" {
+  expect screen_after("\x1b[B\x1b").contains("Chair 4:")
+  expect screen_after("\x1b[B\x1b[A\x1b").contains("Chair 1:")
+  expect screen_after("\x1b[D\x1b").contains("Chair 6:")
+  expect screen_after("b\x7f") == screen_after("bx")
+    and screen_after("b\x1b[3~") == screen_after("bx")
+}
+
+test "n gives a fresh puzzle of the same level each time" {
+  var played = sample_game(), parties = List.filled(1, played.puzzle.party)
+  for _ in 0..3 {
+    expect type_keys(edit played, "n").contains("Level 5 of 8")
+    expect not parties.has(played.puzzle.party)
+    parties.push(played.puzzle.party)
+  }
+}
