@@ -62,6 +62,7 @@ pub fn find(played: Puzzle, seats: [ChairId?]) -> Hint {
     if seat is not none and not is_right { doubted.push(guest) }
   }
 
+  // The solution agrees with the premises, so whatever follows from them is true of it.
   prove completes(played.solution, premises)
   refutation = deduction.deduce(told, premises, max_steps, (guest, chairs) => {
     seats[guest] is some(chair) and not chairs.has(chair)
