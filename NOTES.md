@@ -3,6 +3,7 @@
 ## Open questions
 - **How far do the terms reach?** Textbook charts stop at blood relatives, but a wedding has in-laws. Here the spouse of an aunt or uncle is named as the pattern would suggest (an Iroquois father's brother's wife is a "mother"), the "-in-law" words have their narrow English meanings, and anyone more distant has no term at all.
 - **Should progress be saved?** The spec doesn't ask for it, so the program touches no files. Any level can be started directly instead.
+- **Should there be a redo?** A stray `u` takes back one move, which then has to be made again. It's the one key, apart from Ctrl-C, whose slip can't be undone.
 
 ## Rules that must always hold
 1. Nobody lies: every remark is true in its speaker's own pattern.
@@ -23,4 +24,4 @@
 - Quitting with q or starting another puzzle asks first if there's unfinished work. Ctrl-C doesn't ask.
 - A solved tree can't be changed. Enter goes to the next level, and the last level repeats.
 - A window that's under 60 by 20, or narrower than the tree, shows a request for more room.
-- In a small window, a long note takes its room from the remarks, and then from what's above them. The remark that Tab has chosen still shows beside its explanation, and Esc puts a hint away.
+- In a small window, a long note takes its room from the remarks, and then from what's above them. The remark that Tab has chosen still shows above its explanation, and Esc puts a hint away.

@@ -29,18 +29,27 @@ Any level fits a terminal of 80 by 24, and the tree grows with the window.
 | `?`, Esc, `q` | Help; put the light or hint away; quit |
 
 ## What's proved
-These take the program's own table of who calls whom what as given.
-- Every puzzle has a seating in which each remark is true, and no other seating fits. (Each one is checked as it's made, and the check is proved sufficient.)
-- A hint that narrows down a guest's chairs never leaves out their true one, whatever mistakes are on the tree.
+The proofs are about the puzzle and the state of play, and stop short of the words, the drawing and the keys. They take as given the program's own account of who calls whom what, and of which chairs suit a guest. They don't rule out a panic.
+- Every puzzle has a seating in which each remark is true, no other seating fits, and every guest is mentioned. (Each one is checked as it's made, and the check is proved sufficient.)
+- Whatever mistakes are on the tree, a hint has three steps at most, and none of them leaves out a guest's true chair. It only sends a guest to their true chair, and only moves one who is in a wrong one.
+- A hint that two seats clash is about a remark that's false as seated, and a guest whom it doubts is wrongly seated. Any other hint doubts just the wrong seats. No hint seats anyone, or outlasts a change to the tree.
 - The chairs chosen for the light are exactly those that have its term.
-- Two guests never share a chair, and a full seating wins exactly when it fits every remark.
+- Two guests never share a chair, nobody is in a chair that doesn't suit them, and until the puzzle is solved, a guest can be put in any chair that does.
+- A full seating wins exactly when it fits every remark. The toast is only given for a win, and the muttering only when a remark is false.
+- Unfinished work is only left by asking to leave and then confirming, with no action in between. Undo takes back each change in turn, as far as the blank tree. (Ctrl-C is outside this.)
 - Within a pattern, the words for parents, children, siblings, aunts, uncles and cousins agree from both ends: if she calls him "father", he calls her his child and never his niece.
 
 ## What's only tested
-- That the terms are the textbook's. Every pair of chairs on the fullest trees is compared with a separate account in src/textbook.tests.
+src/textbook.tests is a separate account of the four patterns, and src/student.tests plays with just that and the screen. These are tested on sample puzzles from every level, unless they say more.
+- That the terms are the textbook's, for every pair of chairs on the fullest trees and on random ones.
+- That the lines which are drawn are the family's ties, on random trees at random sizes.
+- That each side and each guest is shown with the right pattern, and that what's on the screen has exactly one seating, which wins when it's typed in.
+- That the names, the ✓ and ✗, and the light's stars are where they should be.
+- That an explanation names just the relatives whom its term covers, for every term in every pattern.
+- That a hint explains each term in its speaker's pattern, and that each of its sentences follows from the screen.
+- That there's always a hint. Up to level 5, the samples are tried with every set of right seats. If a hint weren't found, the game would panic and ignore that key.
 - That the generator finds a puzzle of the right size and difficulty for each level.
-- That there's always a hint, from right or wrong seats, and that each of its steps follows from the screen.
-- The wording of hints and meanings, the drawing, the keys and undo.
+- The other notes, the help's chart, and which key does what. The prose of the help and the introductions is only checked for a few phrases.
 
 ## The code
 | In src/ | What it has |
@@ -51,3 +60,4 @@ These take the program's own table of who calls whom what as given.
 | board, light, hint, game | The state of play |
 | glossary, phrases, commentary, hint_text, help | The words |
 | palette, diagram, remark_list, screen, view, main | The screen and the keys |
+| student, read_tree, read_screen, read_meaning, read_hint | For the tests: reading the screen back, and judging it by the textbook |
