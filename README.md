@@ -32,11 +32,11 @@ Any level fits a terminal of 80 by 24, and the tree grows with the window.
 The proofs are about the puzzle and the state of play, and stop short of the words, the drawing and the keys. They take as given the program's own account of who calls whom what, and of which chairs suit a guest. They don't rule out a panic.
 - Every puzzle has a seating in which each remark is true, no other seating fits, and every guest is mentioned. (Each one is checked as it's made, and the check is proved sufficient.)
 - Whatever mistakes are on the tree, a hint has three steps at most, and none of them leaves out a guest's true chair. It only sends a guest to their true chair, and only moves one who is in a wrong one.
-- A hint that two seats clash is about a remark that's false as seated, and a guest whom it doubts is wrongly seated. Any other hint doubts just the wrong seats. No hint seats anyone, or outlasts a change to the tree.
+- A hint that two seats clash is about a remark that's false as seated, and at least one of the guests whom it doubts is wrongly seated. Any other hint doubts just the wrong seats. No hint seats anyone, or outlasts a change to the tree.
 - The chairs chosen for the light are exactly those that have its term.
 - Two guests never share a chair, nobody is in a chair that doesn't suit them, and until the puzzle is solved, a guest can be put in any chair that does.
 - A full seating wins exactly when it fits every remark. The toast is only given for a win, and the muttering only when a remark is false.
-- Unfinished work is only left by asking to leave and then confirming, with no action in between. Undo takes back each change in turn, as far as the blank tree. (Ctrl-C is outside this.)
+- Unfinished work is only left by asking to leave and then confirming, with no action in between. Until the puzzle is solved, undo takes back each change in turn, as far as the blank tree. (Ctrl-C is outside this.)
 - Within a pattern, the words for parents, children, siblings, aunts, uncles and cousins agree from both ends: if she calls him "father", he calls her his child and never his niece.
 
 ## What's only tested
