@@ -132,3 +132,12 @@ test "the toast is true" {
       )
   })
 }
+
+test "a nephew's wife isn't a Hawaiian daughter, and the explanation doesn't say that she is" {
+  var played = fresh_game(29, :hawaiian)
+
+  // Kira, in chair 1, is the groom's aunt, and calls Pia “daughter”. Chair 8 is the bride's.
+  body = read_note(press(edit played, "k{right.repeat(7)}p\t")).body
+  expect body.ends_with("As seated, Pia is no close kin of Kira's.")
+  expect not body.contains("any niece, by blood or marriage")
+}
