@@ -27,11 +27,12 @@ const nouns: List<(Text, Text)> = [
   ("a woman", "w"),
 ]
 
+// English allows two ways to be kin by marriage: through one's own spouse, or through theirs.
 const by_marriage: List<(Text, Text)> = [
-  ("any uncle", "FZH MZH"),
-  ("any aunt", "FBW MBW"),
-  ("any nephew", "HBS HZS WBS WZS"),
-  ("any niece", "HBD HZD WBD WZD"),
+  ("any uncle", "spouse's uncle or aunt's husband"),
+  ("any aunt", "spouse's aunt or uncle's wife"),
+  ("any nephew", "spouse's nephew or niece's husband"),
+  ("any niece", "spouse's niece or nephew's wife"),
 ]
 
 // Returns the paths in the same form as `paths_called`.
@@ -64,7 +65,7 @@ fn paths_in(text: Str) -> List<Text> {
 
   if text.strip_suffix(", by blood or marriage") is some(rest) {
     married = by_marriage.filter(((noun, _)) => rest.contains(noun))
-    return paths_in(rest) + married.flat_map(((_, paths)) => split_paths(paths))
+    return paths_in(rest) + married.flat_map(((_, kin)) => paths_in(kin))
   }
 
   // "Their" stands for whoever owned the relative before it.
@@ -88,10 +89,8 @@ fn paths_in(text: Str) -> List<Text> {
 
   if text.cut_text("'s ") is (owner, some(rest)) { return chain(paths_in(owner), paths_in(rest)) }
   (_, paths) = nouns.first_where(((noun, _)) => noun == text) else panic("what is “{text}”?")
-  split_paths(paths)
+  paths.words().map(path => "{path}")
 }
-
-fn split_paths(paths: Str) -> List<Text> { paths.words().map(path => "{path}") }
 
 fn chain(firsts: [Text], lasts: [Text]) -> List<Text> {
   firsts.flat_map(first => lasts.map(last => first + last))
@@ -136,4 +135,7 @@ test "the reader understands its samples" {
     "",
     "the son of a man's sister or a woman's brother (their spouses say so too)",
   ) == ["mWBS", "mZS", "wBS", "wHZS"]
+  expect ["wBD", "wHBD", "wBSW"].all(
+    path => read_meaning("", "any niece, by blood or marriage").has(path)
+  )
 }
