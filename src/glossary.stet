@@ -18,7 +18,6 @@ fn word_meaning(pattern: Pattern, role: Role, sex: Sex) -> Text? {
   (brother, sister) = (Role.sibling.gloss(sex), Role.sibling.gloss(sex.opposite()))
   (son, daughter) = (Role.child.gloss(sex), Role.child.gloss(sex.opposite()))
   husband = Role.spouse.gloss(sex)
-  (uncle, nephew) = (Role.aunt_or_uncle.gloss(sex), Role.niece_or_nephew.gloss(sex))
   match (pattern, role) {
     (_, :spouse) | (:eskimo | :sudanese, :parent | :sibling | :child) =>
       "only one's own {role.gloss(sex)}"
@@ -27,9 +26,9 @@ fn word_meaning(pattern: Pattern, role: Role, sex: Sex) -> Text? {
     (:eskimo, :aunt_or_uncle) => "either parent's {brother}, or their {sister}'s {husband}"
     (:eskimo, :niece_or_nephew) => "the {son} of any sibling, one's own or one's spouse's"
 
-    (:hawaiian, :parent) => "one's {father} or any {uncle}, by blood or marriage"
+    (:hawaiian, :parent) => "one's {father}, parent's {brother} or parent's {sister}'s {husband}"
     (:hawaiian, :sibling) => "one's {brother} or any {sex.name} cousin"
-    (:hawaiian, :child) => "one's {son} or any {nephew}, by blood or marriage"
+    (:hawaiian, :child) => "one's {son}, sibling's {son} or spouse's sibling's {son}"
     (:hawaiian, :aunt_or_uncle | :niece_or_nephew) => none
 
     (:iroquois, :parent) =>
