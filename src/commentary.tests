@@ -141,3 +141,9 @@ test "a nephew's wife isn't a Hawaiian daughter, and the explanation doesn't say
   expect body.ends_with("As seated, Pia is no close kin of Kira's.")
   expect not body.contains("any niece, by blood or marriage")
 }
+
+test "level 5's introduction doesn't leave a mother's sister's husband among the uncles" {
+  var played = fresh_game(0, :iroquois)
+  body = read_note(press(edit played, "")).body
+  expect body.cut_text("The rest are aunts, uncles").0.contains("spouses")
+}

@@ -37,3 +37,7 @@ test "each pattern is described under its own name" {
     .contains("a father's brother is a father, a mother's sister is a mother")
   expect account_of("Sudanese").contains("Each kind of relative has a separate term")
 }
+
+test "the help doesn't have the bride and groom speak as each other's families do" {
+  expect lines_below("How far the terms reach").join(" ").contains("bride and groom keep their own")
+}
