@@ -54,8 +54,8 @@ table introduction(level: Level) -> Text {
   :sudanese  => "The Sudanese pattern has a separate term for each kind of relative. The "
     + "remarks are exact, so the guests think that a few should be plenty."
   :iroquois  => "In the Iroquois pattern, a father's brother is a “father” and a mother's "
-    + "sister a “mother”, so their children are siblings. The rest are aunts, uncles "
-    + "and cousins."
+    + "sister a “mother”. Their spouses are parents too, and their children are "
+    + "siblings. The rest are aunts, uncles and cousins."
   :in_laws   => "Two families, and two ways to reckon kin. Each guest sits with their own "
     + "family, and speaks in its pattern."
   :crowd     => "Both families have come in force. You may need three remarks at once to place "

@@ -79,7 +79,8 @@ pub fn show() {
       chart()
       section("How far the terms reach")
       ui.text(
-        "Someone who marries into a family speaks as it does, and uses their spouse's words for "
+        "Someone who marries into a family speaks as it does, though when both families come, the "
+          + "bride and groom keep their own patterns. Everyone uses their spouse's words for "
           + "the spouse's nieces and nephews. Apart from that, the in-law words only cover a spouse's "
           + "own parents and siblings, and the spouses of one's own children and siblings. Nobody here "
           + "has a term for anyone more distant, such as a cousin's husband."
