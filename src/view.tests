@@ -179,3 +179,11 @@ test "n gives a fresh puzzle of the same level each time" {
     parties.push(played.puzzle.party)
   }
 }
+
+test "a question that a small window can't show can't be answered" {
+  var played = sample_game()
+  _ = type_keys(edit played, "b")
+  expect type_keys(edit played, "n", (59, 24)).contains("needs a window")
+  expect type_keys(edit played, "\r", (59, 24)).contains("needs a window")
+  expect type_keys(edit played, "").contains("1 of 6 seated")
+}
