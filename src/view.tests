@@ -187,3 +187,22 @@ test "a question that a small window can't show can't be answered" {
   expect type_keys(edit played, "\r", (59, 24)).contains("needs a window")
   expect type_keys(edit played, "").contains("1 of 6 seated")
 }
+
+type Extent = Int where 1 <= it <= 90
+
+test "no key changes or abandons work that isn't on the screen" (
+  columns: Extent,
+  rows: Extent,
+  choices: List<u8>,
+) {
+  var played = sample_game()
+  _ = type_keys(edit played, "Db{right}")
+  for choice in choices.first_items(20) {
+    before = played
+    is_in_sight = type_keys(edit played, "", (columns, rows)).contains(" seated ")
+    _ = type_keys(edit played, "bdDxunq1?\r\r\r"[choice % 12..][..1], (columns, rows))
+    if played.has_quit or played.puzzle != before.puzzle or played.board != before.board {
+      expect is_in_sight
+    }
+  }
+}
