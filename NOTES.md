@@ -23,5 +23,5 @@
 - Seating a guest on a taken chair makes its guest stand. A chair's guesses come back when it's cleared, and clearing it again rubs them out.
 - Quitting with q or starting another puzzle asks first if there's unfinished work. Ctrl-C doesn't ask.
 - A solved tree can't be changed. Enter goes to the next level, and the last level repeats.
-- A window that's under 60 by 20, or narrower than the tree, shows a request for more room.
+- A window that's under 60 by 20, or narrower than the tree, shows a request for more room. Until it has that, keys can only open the help, or leave a puzzle that has no work to lose.
 - In a small window, a long note takes its room from the remarks, and then from what's above them. The remark that Tab has chosen still shows above its explanation, and Esc puts a hint away.

@@ -265,7 +265,7 @@ fn Game.hint(edit self) {
   }
 }
 
-fn Game.has_work_to_lose(self) -> Bool { not @history.is_empty() and not @is_solved() }
+pub fn Game.has_work_to_lose(self) -> Bool { not @history.is_empty() and not @is_solved() }
 
 fn Game.leave(edit self, departure: Departure) {
   match departure {

@@ -18,11 +18,18 @@ const fixed_rows = 4
 // A tall screen saves this many rows for the note, so that a hint doesn't hide the remarks.
 const roomy_note_rows = 6
 
+fn needed_columns(played: Game) -> Int {
+  max(diagram.min_columns(played.puzzle.party.tree), min_columns)
+}
+
+pub fn has_room(played: Game, columns: Int, rows: Int) -> Bool {
+  columns >= needed_columns(played) and rows >= min_rows
+}
+
 pub fn draw(edit frame: Frame, played: Game) {
   drawn = played.puzzle.party.tree
-  needed_columns = max(diagram.min_columns(drawn), min_columns)
-  if frame.columns < needed_columns or frame.rows < min_rows {
-    plea = "This tree needs a window of {needed_columns} columns by {min_rows} rows. "
+  if not has_room(played, frame.columns, frame.rows) {
+    plea = "This tree needs a window of {needed_columns(played)} columns by {min_rows} rows. "
       + "Make it larger, or press Ctrl-C to quit."
     return put_rows(edit frame, 0, wrap_text(plea, frame.columns))
   }

@@ -8,6 +8,18 @@ import ./screen
 
 // This runs again after every key, so change the state only inside a handler.
 pub fn show(edit played: Game) {
+  ui.with_size((columns, rows) => {
+    handle_keys(edit played, screen.has_room(played, columns, rows))
+    if played.has_quit { ui.quit() }
+    if played.is_help_open {
+      help.show()
+    } else {
+      ui.canvas((edit frame) => screen.draw(edit frame, played))
+    }
+  })
+}
+
+fn handle_keys(edit played: Game, has_room: Bool) {
   ui.intercept_keys(event => {
     action = match event {
       :key(:escape | :enter | :char('?' | 'q'), :plain) if played.is_help_open => Action.toggle_help
@@ -17,16 +29,14 @@ pub fn show(edit played: Game) {
       else => return false
     }
 
-    played.act(action)
+    if has_room or is_safe_unseen(played, action) { played.act(action) }
     true
   })
+}
 
-  if played.has_quit { ui.quit() }
-  if played.is_help_open {
-    help.show()
-  } else {
-    ui.canvas((edit frame) => screen.draw(edit frame, played))
-  }
+// A window that's too small shows neither the tree nor a question about leaving it.
+fn is_safe_unseen(played: Game, action: Action) -> Bool {
+  action is :toggle_help or (action is :leave(_) | :confirm and not played.has_work_to_lose())
 }
 
 fn action_for(played: Game, key: Key) -> Action? {

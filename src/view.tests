@@ -206,3 +206,10 @@ test "no key changes or abandons work that isn't on the screen" (
     }
   }
 }
+
+test "a small window still has the help, and lets go of a puzzle that has no work in it" {
+  var played = sample_game()
+  expect type_keys(edit played, "?", (59, 24)).contains("A caution")
+  _ = type_keys(edit played, "?1q", (59, 24))
+  expect played.level == :household and played.has_quit
+}
