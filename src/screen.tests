@@ -114,3 +114,10 @@ test "from any chair, the light goes through every term, and stars just those th
     }
   }
 }
+
+test "every guess on a chair can be read, even when the chair has room for only four" {
+  var played = fresh_game(1, :mingling)
+  grid = press(edit played, "\x1b[DABCELM")
+  expect read_chart(grid).looks[19].writing == "abce…"
+  expect "{read_note(grid).heading} {read_note(grid).body}".contains("Lena? Mei?)")
+}
