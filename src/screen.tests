@@ -1,6 +1,7 @@
 // These tests play from the screen alone, and judge it by the textbook.
 import random
 import ./read_screen { press, read_chairs, read_chart, read_guests, read_note, read_remarks }
+import ./read_tree { Grid }
 import ./student { Student, chairs_marked, fresh_game, keys_to_reach, study }
 
 // The least window that the game will show this puzzle in.
@@ -120,4 +121,27 @@ test "every guess on a chair can be read, even when the chair has room for only 
   grid = press(edit played, "\x1b[DABCELM")
   expect read_chart(grid).looks[19].writing == "abce…"
   expect "{read_note(grid).heading} {read_note(grid).body}".contains("Lena? Mei?)")
+}
+
+fn without_spaces(text: Str) -> Text { text.words().list().join("") }
+
+// Expects the screen to have every word of what the game is saying. Only a hint may cover the tree.
+fn expect_whole_note(played: Game, grid: Grid) {
+  (said, seen) = (commentary.note(played, played.message), read_note(grid))
+  expect without_spaces(seen.heading + seen.body) == without_spaces(said.heading + said.body)
+  if played.message is not :nudge(_) | :answer(_) {
+    expect read_chart(grid).chairs.size == played.puzzle.solution.size
+  }
+}
+
+test "no note is cut short, however many guesses or lit chairs it lists" {
+  var played = fresh_game(each(1, 29), each(Level.all))
+  size = each(smallest_window(played), (80, 24))
+  everyone = played.puzzle.party.guests.map(guest => guest.name.first_bytes(1)).join("")
+  for _ in played.puzzle.solution {
+    for keys in [everyone, ".", "/", "h", "h", "\x1b", "\t\x1b[C"] {
+      grid = press(edit played, keys, size)
+      expect_whole_note(played, grid)
+    }
+  }
 }
