@@ -7,6 +7,7 @@ import ./game { Game }
 import ./kinship { Pattern }
 import ./level { Level }
 import ./palette
+import ./phrases { Note }
 import ./remark_list { RemarkList }
 
 const min_columns = 60
@@ -45,8 +46,7 @@ pub fn draw(edit frame: Frame, played: Game) {
   put_rows(edit frame, tree_rows + 1, guests)
 
   // The note takes the rows that it needs from the remarks, and then from whatever is above them.
-  note = commentary.note(played, played.message)
-  body = wrap_text(note.body, frame.columns)
+  (heading, body) = wrap_note(commentary.note(played, played.message), frame.columns)
   below_guests = tree_rows + guests.size + 2
   note_top = max(min(frame.rows - 2 - body.size, below_guests + remarks.full_height()), 0)
 
@@ -59,7 +59,7 @@ pub fn draw(edit frame: Frame, played: Game) {
 
   draw_remarks(edit frame, played, remarks, remarks_top, max(note_top - remarks_top, 0))
   frame.put_frame(0, note_top, Frame.new((frame.columns, frame.rows - note_top)))
-  draw_rule(edit frame, note_top, note.heading)
+  draw_rule(edit frame, note_top, heading)
   put_rows(edit frame, note_top + 1, body)
   draw_keys(edit frame, played)
 }
@@ -208,9 +208,14 @@ fn draw_keys(edit frame: Frame, played: Game) {
 
 fn draw_rule(edit frame: Frame, row: Int, heading: Str) {
   frame.put(0, row, "─".repeat(frame.columns), palette.faint)
-  if not heading.is_empty() {
-    frame.put(2, row, " {tui.truncate(heading, frame.columns - 4)} ", palette.strong)
-  }
+  if not heading.is_empty() { frame.put(2, row, " {heading} ", palette.strong) }
+}
+
+// Returns as much of a note's heading as fits in a rule, and the rows that go below that.
+fn wrap_note(note: Note, columns: Int) -> (Text, List<List<Run>>) {
+  heading = tui.wrap([Run { text: note.heading, style: palette.strong }], columns - 4)
+  in_rule = heading[0].map(run => run.text).join("")
+  (in_rule.trim_end(), heading[1..] + wrap_text(note.body, columns))
 }
 
 // Wraps text for `put_rows`, which leaves a margin on each side.
