@@ -213,3 +213,8 @@ test "a small window still has the help, and lets go of a puzzle that has no wor
   _ = type_keys(edit played, "?1q", (59, 24))
   expect played.level == :household and played.has_quit
 }
+
+test "a stray letter after a win leaves the toast up" {
+  won = ["b", "d", "c", "e", "a", "f"].join(right)
+  expect screen_after(won + each("B", "a")).contains("Everyone is seated!")
+}
