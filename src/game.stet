@@ -63,6 +63,8 @@ pub type Game {
   claim if @history.size == 0 { @board.is_blank() } else { @history[0].is_blank() }
   // The toast only shows for a seating that has won.
   claim if @message is :solved { @board.solves(@puzzle) }
+  // After a win, the game has no more advice about the seating, since none could be followed.
+  claim if @board.solves(@puzzle) { @message is :solved | :usual | :welcome }
   // When the game says that a remark is marked ✗, one is.
   claim if @message is :misseated { @board.has_false_remark(@puzzle.party) }
 
