@@ -191,10 +191,12 @@ fn Game.suits_cursor(self, guest: GuestId) -> Bool {
 }
 
 fn Game.seat(edit self, guest: GuestId) {
+  if @is_solved() { return }
   if @suits_cursor(guest) { @write(:seat(guest)) } else { @message = :unsuitable(guest, @cursor) }
 }
 
 fn Game.pencil(edit self, guest: GuestId) {
+  if @is_solved() { return }
   if not @suits_cursor(guest) {
     @message = :unsuitable(guest, @cursor)
   } else if @board.occupant(@cursor) is some(sitter) {
