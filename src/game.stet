@@ -65,6 +65,8 @@ pub type Game {
   claim if @message is :solved { @board.solves(@puzzle) }
   // After a win, the game has no more advice about the seating, since none could be followed.
   claim if @board.solves(@puzzle) { @message is :solved | :usual | :welcome }
+  // The hint that's showing is the one for the seating as it stands.
+  claim if @message is :nudge(given) | :answer(given) { given == hint.find(@puzzle, @board.seats) }
   // When the game says that a remark is marked ✗, one is.
   claim if @message is :misseated { @board.has_false_remark(@puzzle.party) }
 
@@ -93,7 +95,7 @@ pub fn Game.act(edit self, action: Action) {
   spec before = old self
   spec is_agreed = action is :confirm and before.message is :confirming(_)
 
-  // Unfinished work is only left behind by two keys in a row: one to leave, and one to confirm.
+  // Unfinished work is only left behind by two actions in a row: one to leave, and one to confirm.
   claim if not before.board.is_blank() and not before.is_solved() and not is_agreed {
     @is_same_puzzle(before)
   }
@@ -127,6 +129,9 @@ pub fn Game.act(edit self, action: Action) {
     @is_untouched(before) or @has_quit or @board.is_blank()
   }
 
+  // A guess never seats anyone either, or makes them stand.
+  claim if action is :pencil(_) { @board.seats == before.board.seats }
+
   // A hint never outlasts the seating that it was reasoned from.
   claim if @message is :nudge(_) | :answer(_) {
     @puzzle == before.puzzle and @board == before.board
@@ -137,7 +142,7 @@ pub fn Game.act(edit self, action: Action) {
     @board.seats[guest] == before.cursor
   }
 
-  // Any other key withdraws the question, so that a later Enter can't answer it by accident.
+  // Any other action withdraws the question, so that a later Enter can't answer it by accident.
   asked = if @message is :confirming(departure) { some(departure) } else { none }
   if @message is :confirming(_) | :unsuitable(_, _) | :occupied(_) { @message = :usual }
 

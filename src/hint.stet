@@ -40,6 +40,12 @@ pub fn find(played: Puzzle, seats: [ChairId?]) -> Hint {
       and played.party.verdict(played.party.remarks[index], seats) == false
   }
 
+  // They're the two in the false remark, and it's judged by the student's own seats.
+  claim if result.finding is :clash(index) {
+    result.doubted == [played.party.remarks[index].speaker, played.party.remarks[index].subject]
+      and result.premises == seats
+  }
+
   // Any other hint doubts just the wrong seats, and builds on just the right ones.
   claim if result.finding is not :clash(_) {
     result.premises.size == seats.size and every guest in 0..seats.size {
