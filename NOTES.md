@@ -3,7 +3,10 @@
 ## Open questions
 - **How far do the terms reach?** Textbook charts stop at blood relatives, but a wedding has in-laws. Here the spouse of an aunt or uncle is named as the pattern would suggest (an Iroquois father's brother's wife is a "mother"), the "-in-law" words have their narrow English meanings, and anyone more distant has no term at all.
 - **Should progress be saved?** The spec doesn't ask for it, so the program touches no files. Any level can be started directly instead.
-- **Should there be a redo?** A stray `u` takes back one move, which then has to be made again. It's the one key, apart from Ctrl-C, whose slip can't be undone.
+- **Should there be a redo?** A stray `u` takes back one move without saying which, and a `u` that's held down empties the tree for good. It's the one key, apart from Ctrl-C, whose slip can't be undone, so it falls short of rule 6. `U` is free for a redo.
+- **Should a long hint come in pages?** In a window of 20 rows, a hint can cover the families' labels, and sometimes the lowest chairs, until Esc. That's in a few of every hundred puzzles on level 8 (try `--level 8 --seed 29` at 60 by 20), and hasn't been seen at 22 rows or more. The other way out is to ask for a taller window.
+- **May a hint use the solution to mark wrong seats?** The spec's hint works from what's visible. The reasoning does, but the ? marks don't, and they give away every wrong seat at once. Without them, a hint would have to find a contradiction, which may take more than three remarks.
+- **Should the last two levels always need three remarks at once?** Level 7 says that it may, and about 1 puzzle in 20 does, so it's mostly a larger level 6. On level 8 it's about 1 in 3. Insisting would make a puzzle slower to appear.
 
 ## Rules that must always hold
 1. Nobody lies: every remark is true in its speaker's own pattern.
