@@ -1,7 +1,9 @@
 // A Session runs the view with no terminal.
 import random
 import ./commentary
+import ./read_screen { press, read_chart }
 import ./samples { sample_game }
+import ./student { fresh_game }
 
 const right = "\x1b[C"
 const shift_tab = "\x1b[Z"
@@ -217,4 +219,42 @@ test "a small window still has the help, and lets go of a puzzle that has no wor
 test "a stray letter after a win leaves the toast up" {
   won = ["b", "d", "c", "e", "a", "f"].join(right)
   expect screen_after(won + each("B", "a")).contains("Everyone is seated!")
+}
+
+// On level 1, seed 1, this seats Bea in chair 1 and Emil in chair 2, and pencils Walt in chair 3.
+fn after_three_changes() -> Game {
+  var played = fresh_game(1, :household)
+  _ = type_keys(edit played, "b{right}e{right}W")
+  played
+}
+
+// Returns what's written on each chair after these keys are typed.
+fn writing_after(edit played: Game, keys: Str) -> List<Text> {
+  read_chart(press(edit played, keys)).looks.map(look => look.writing)
+}
+
+test "U puts back what a held u took, one change at a time" {
+  var played = after_three_changes()
+  expect writing_after(edit played, "uuuuuu") == ["", "", "", "", ""]
+  expect type_keys(edit played, "").contains("U puts it back")
+  expect writing_after(edit played, "U") == ["Bea", "", "", "", ""]
+  expect writing_after(edit played, "UUUUU") == ["Bea", "Emil", "w", "", ""]
+  expect type_keys(edit played, "").contains("✓ ○Bea: ")
+  expect writing_after(edit played, "u") == ["Bea", "Emil", "", "", ""]
+}
+
+test "undone work is asked about, and outlasts all that doesn't change the tree" {
+  var played = after_three_changes()
+  expect type_keys(edit played, "uuun").contains("Start another puzzle?")
+  _ = type_keys(edit played, "\x1b{right}\t hx??")
+  expect type_keys(edit played, "{right}{right}e").contains("Emil is a man, and chair 1 is for")
+  expect writing_after(edit played, "UUU") == ["Bea", "Emil", "w", "", ""]
+}
+
+test "a new change ends what can be redone" {
+  var played = after_three_changes()
+  expect writing_after(edit played, "uu{right}r") == ["Bea", "", "", "Ravi", ""]
+  before = type_keys(edit played, "")
+  expect type_keys(edit played, "U") == before
+  expect writing_after(edit played, "uu") == ["", "", "", "", ""]
 }
