@@ -258,3 +258,32 @@ test "a new change ends what can be redone" {
   expect type_keys(edit played, "U") == before
   expect writing_after(edit played, "uu") == ["", "", "", "", ""]
 }
+
+// A few keys of each kind. Most are u, U or a change, so that they often follow each other.
+const editing_keys = "u|u|u|U|U|U|b|d|a|B|D|x|\x1b[C|\x1b[B|\t| |h|??|\x1b|\r|q\x1b|n\x1b"
+
+test "u and U step along the trees that the student has made, and only a change drops any" (
+  seed: u32,
+) {
+  var played = sample_game(), rng = random.new(seed), trees = List.filled(1, played.board), at = 1
+  _ = type_keys(edit played, "b")
+  trees.push(played.board)
+  choices = editing_keys.split('|').list()
+  for _ in 0..100 {
+    keys = choices[rng.below(choices.size)]
+    before = played
+    _ = type_keys(edit played, keys)
+    expect not played.has_quit and played.puzzle == before.puzzle
+    if keys == "u" {
+      at = max(at - 1, 0)
+    } else if keys == "U" {
+      at = min(at + 1, trees.size - 1)
+    } else if played.board != before.board {
+      at += 1
+      trees.truncate(at)
+      trees.push(played.board)
+    }
+
+    expect played.board == trees[at]
+  }
+}
