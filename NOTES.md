@@ -3,7 +3,6 @@
 ## Open questions
 - **How far do the terms reach?** Textbook charts stop at blood relatives, but a wedding has in-laws. Here the spouse of an aunt or uncle is named as the pattern would suggest (an Iroquois father's brother's wife is a "mother"), the "-in-law" words have their narrow English meanings, and anyone more distant has no term at all.
 - **Should progress be saved?** The spec doesn't ask for it, so the program touches no files. Any level can be started directly instead.
-- **Should there be a redo?** A stray `u` takes back one move without saying which, and a `u` that's held down empties the tree for good. It's the one key, apart from Ctrl-C, whose slip can't be undone, so it falls short of rule 6. `U` is free for a redo.
 - **Should a long hint come in pages?** In a window of 20 rows, a hint can cover the families' labels, and sometimes the lowest chairs, until Esc. That's in a few of every hundred puzzles on level 8 (try `--level 8 --seed 29` at 60 by 20), and hasn't been seen at 22 rows or more. The other way out is to ask for a taller window.
 - **May a hint use the solution to mark wrong seats?** The spec's hint works from what's visible. The reasoning does, but the ? marks don't, and they give away every wrong seat at once. Without them, a hint would have to find a contradiction, which may take more than three remarks.
 - **Should the last two levels always need three remarks at once?** Level 7 says that it may, and about 1 puzzle in 20 does, so it's mostly a larger level 6. On level 8 it's about 1 in 3. Insisting would make a puzzle slower to appear.
@@ -14,7 +13,7 @@
 3. A hint never misleads me. It follows from what's on the screen, it explains its term, and there's always one to be had.
 4. The light shows everyone that a term could mean from a chair, and nobody else.
 5. Two guests never share a chair, and I win exactly when my seating fits every remark.
-6. One slip of a finger never costs me my work.
+6. One slip of a finger never costs me my work. Whatever `u` takes back, `U` restores exactly, until I make a new change.
 
 ## Other rules
 - The bride and groom count as married. Marriages are between a woman and a man, as on the textbook charts.
@@ -24,7 +23,9 @@
 - A remark gets ✓ or ✗ once both of its guests are seated. Nothing else tells a right seat from a wrong one, unless the student asks for a hint.
 - Hints ignore pencilled guesses, and never seat anyone. They deal with mistakes first. A hint uses the solution only to mark wrong seats with ?, so that its reasoning doesn't build on them.
 - Seating a guest on a taken chair makes its guest stand. A chair's guesses come back when it's cleared, and clearing it again rubs them out.
-- Quitting with q or starting another puzzle asks first if there's unfinished work. Ctrl-C doesn't ask.
+- Only a change to the tree, or another puzzle, ends what can be redone. A key that leaves the tree as it was isn't a change.
+- After `u` or `U`, the note names the change until the student does something else. Neither moves the cursor.
+- Quitting with q or starting another puzzle asks first if there's unfinished work, which includes work that can be redone, even on a blank tree. Ctrl-C doesn't ask.
 - A solved tree can't be changed. Enter goes to the next level, and the last level repeats.
 - A window that's under 60 by 20, or narrower than the tree, shows a request for more room. Until it has that, keys can only open the help, or leave a puzzle that has no work to lose.
 - In a small window, a long note takes its room from the remarks, and then from what's above them. The remark that Tab has chosen still shows above its explanation, and Esc puts a hint away.

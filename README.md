@@ -20,7 +20,7 @@ Any level fits a terminal of 80 by 24, and the tree grows with the window.
 |-|-|
 | arrows | Move between chairs |
 | a guest's initial | Seat them, or with Shift, pencil them in |
-| `x`, `u` | Clear the chair; undo |
+| `x`, `u`, `U` | Clear the chair; undo; redo |
 | Tab, Shift-Tab | Choose a remark, and see what its term means |
 | Space | Light up everyone that the term could mean from this chair |
 | `,` `.` and `/` | Light up other terms; light up those who would use the term for this chair |
@@ -36,7 +36,8 @@ The proofs are about the puzzle and the state of play, and stop short of the wor
 - The chairs chosen for the light are exactly those that have its term.
 - Two guests never share a chair, nobody is in a chair that doesn't suit them, and until the puzzle is solved, a guest can be put in the cursor's chair if it does. Moving the cursor is only tested.
 - A full seating wins exactly when it fits every remark. The toast is only given for a win, and the muttering only when a remark is false. After a win, there are no more hints or refusals.
-- Unfinished work is only left by asking to leave and then confirming, with no action in between. Until the puzzle is solved, undo takes back each change in turn, as far as the blank tree. (Ctrl-C is outside this.)
+- Unfinished work, including work that can be redone, is only left by asking to leave and then confirming, with no action in between. (Ctrl-C is outside this.)
+- Until the puzzle is solved, undo takes back each change in turn, as far as the blank tree, and redo puts each back exactly. Only a new change, or leaving the puzzle, ends what can be redone. That the note names the right change is only tested.
 - Within a pattern, the words for parents, children, siblings, aunts, uncles and cousins agree from both ends: if she calls him "father", he calls her his child and never his niece. Finding how two chairs are related is only tested.
 
 ## What's only tested

@@ -1,6 +1,6 @@
 // What the game says to the student, below the remarks.
 import ./family
-import ./game { Game, Message }
+import ./game { Change, Game, Message }
 import ./glossary
 import ./hint_text
 import ./kinship { Sex }
@@ -29,9 +29,17 @@ pub fn note(played: Game, message: Message) -> Note {
       heading: "That chair is taken",
       body: "Press x to have {told.guests[sitter].name} stand up before you pencil in a guess.",
     }
+    :undone(change) => Note {
+      heading: "Undone: {describe_change(told, change)}",
+      body: "U puts it back.",
+    }
+    :redone(change) => Note {
+      heading: "Redone: {describe_change(told, change)}",
+      body: "u takes it back again.",
+    }
     :confirming(departure) => Note {
       heading: if departure is :quit { "Quit?" } else { "Start another puzzle?" },
-      body: "This seating will be lost. Press Enter to go ahead, or Esc to stay.",
+      body: "{what_is_lost(played)} Press Enter to go ahead, or Esc to stay.",
     }
     :misseated => Note {
       heading: "Everyone has a chair, but there's muttering",
@@ -88,6 +96,23 @@ pub fn describe_chair(drawn: Tree, chair: ChairId) -> Text {
     else panic("each family has a newlywed")
   kin = drawn.kin(host, chair) else panic("only a newlywed's relatives are invited")
   "the {newlywed_title(drawn.chairs[host].sex)}'s {kin.describe()}"
+}
+
+fn describe_change(told: Party, change: Change) -> Text {
+  match change {
+    :seat(guest, chair) => "seating {told.guests[guest].name} in chair {chair + 1}"
+    :pencil(guess) => "pencilling {told.guests[guess.guest].name} in chair {guess.chair + 1}"
+    :rub_out(guess) => "rubbing {told.guests[guess.guest].name} out of chair {guess.chair + 1}"
+    :clear(chair) => "clearing chair {chair + 1}"
+  }
+}
+
+fn what_is_lost(played: Game) -> Text {
+  if played.can_redo() {
+    "This seating will be lost, with all that U could put back."
+  } else {
+    "This seating will be lost."
+  }
 }
 
 fn about_remark(played: Game, remark: Remark) -> Text {

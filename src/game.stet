@@ -20,6 +20,7 @@ pub type Action =
   | pencil(GuestId)
   | clear
   | undo
+  | redo
   | next_remark
   | previous_remark
   | toggle_light
@@ -32,6 +33,12 @@ pub type Action =
   | confirm
   | dismiss
 
+// Something that the student has done to the tree.
+pub type Change = seat(GuestId, ChairId) | pencil(Guess) | rub_out(Guess) | clear(ChairId)
+
+// A change, and the board that undoing or redoing it leads to.
+data Revision { change: Change, board: Board }
+
 // What the game is telling the student.
 pub type Message =
   | welcome
@@ -40,6 +47,8 @@ pub type Message =
   | answer(Hint)
   | unsuitable(GuestId, ChairId)
   | occupied(GuestId)  // Their chair has no room for a guess.
+  | undone(Change)
+  | redone(Change)
   | confirming(Departure)
   | misseated  // Everyone has a chair, but it isn't the solution.
   | solved
@@ -49,7 +58,8 @@ pub type Game {
   pub readonly level: Level,
   pub readonly puzzle: Puzzle,
   pub readonly board: Board,
-  history: List<Board> = [],
+  history: List<Revision> = [],  // What can be undone, with the next one last.
+  future: List<Revision> = [],   // What can be redone, likewise.
   pub readonly cursor: ChairId = 0,
   pub readonly selected_remark: Size = 0,
   pub readonly light: Light? = none,
@@ -58,9 +68,15 @@ pub type Game {
   pub readonly has_quit: Bool = false,
 }
   claim @board.is_for(@puzzle.party)
-  claim every earlier in @history { earlier.is_for(@puzzle.party) }
+  // A win can't be undone, so it can't be redone either.
+  claim every earlier in @history {
+    earlier.board.is_for(@puzzle.party) and not earlier.board.solves(@puzzle)
+  }
+  claim every later in @future {
+    later.board.is_for(@puzzle.party) and not later.board.solves(@puzzle)
+  }
   // Undo leads all the way back to a blank tree.
-  claim if @history.size == 0 { @board.is_blank() } else { @history[0].is_blank() }
+  claim if @history.size == 0 { @board.is_blank() } else { @history[0].board.is_blank() }
   // The toast only shows for a seating that has won.
   claim if @message is :solved { @board.solves(@puzzle) }
   // After a win, the game has no more advice about the seating, since none could be followed.
@@ -88,7 +104,17 @@ spec fn Game.is_same_puzzle(self, before: Game) -> Bool {
 }
 
 spec fn Game.is_untouched(self, before: Game) -> Bool {
-  @is_same_puzzle(before) and @board == before.board and @history == before.history
+  @is_same_puzzle(before)
+    and @board == before.board
+    and @history == before.history
+    and @future == before.future
+}
+
+// The two have the same work in them, but one change is undone in `earlier` and made in `later`.
+spec fn is_one_change_apart(earlier: Game, change: Change, later: Game) -> Bool {
+  later.is_same_puzzle(earlier)
+    and later.history == earlier.history + [Revision { change, board: earlier.board }]
+    and earlier.future == later.future + [Revision { change, board: later.board }]
 }
 
 pub fn Game.act(edit self, action: Action) {
@@ -96,32 +122,44 @@ pub fn Game.act(edit self, action: Action) {
   spec is_agreed = action is :confirm and before.message is :confirming(_)
 
   // Unfinished work is only left behind by two actions in a row: one to leave, and one to confirm.
-  claim if not before.board.is_blank() and not before.is_solved() and not is_agreed {
-    @is_same_puzzle(before)
-  }
+  spec has_work = not before.board.is_blank() or before.future.size > 0
+  claim if has_work and not before.is_solved() and not is_agreed { @is_same_puzzle(before) }
 
   claim if @message is :confirming(departure) {
     action == :leave(departure) and @is_untouched(before)
   }
 
-  // Each change to the tree is recorded, and undo takes back just the latest.
+  // Each change to the tree is recorded, and ends what can be redone.
   claim if action is :seat(_) | :pencil(_) | :clear {
     @is_untouched(before)
       or (not before.is_solved()
         and @is_same_puzzle(before)
-        and @history == before.history + [before.board])
+        and @board != before.board
+        and @history.last() is some(latest)
+        and latest.board == before.board
+        and @history == before.history + [latest]
+        and @future.size == 0)
   }
 
+  // Undo takes back just the latest change, and redo puts back just the one that was last undone.
   claim if action is :undo {
     if before.is_solved() or before.history.size == 0 {
       @is_untouched(before)
     } else {
-      @is_same_puzzle(before) and @history + [@board] == before.history
+      @message is :undone(change) and is_one_change_apart(self, change, before)
+    }
+  }
+
+  claim if action is :redo {
+    if before.is_solved() or before.future.size == 0 {
+      @is_untouched(before)
+    } else {
+      @message is :redone(change) and is_one_change_apart(before, change, self)
     }
   }
 
   // Nothing else changes it, so a hint never seats anyone.
-  claim if action is not :seat(_) | :pencil(_) | :clear | :undo | :leave(_) | :confirm {
+  claim if action is not :seat(_) | :pencil(_) | :clear | :undo | :redo | :leave(_) | :confirm {
     @is_untouched(before)
   }
 
@@ -146,12 +184,16 @@ pub fn Game.act(edit self, action: Action) {
   asked = if @message is :confirming(departure) { some(departure) } else { none }
   if @message is :confirming(_) | :unsuitable(_, _) | :occupied(_) { @message = :usual }
 
+  // A u that's held past the blank tree leaves up the note about U.
+  if @message is :undone(_) | :redone(_) and action is not :undo | :redo { @message = :usual }
+
   match action {
     :move(direction) => @move(direction)
     :seat(guest) => @seat(guest)
     :pencil(guest) => @pencil(guest)
-    :clear => @write(:clear)
+    :clear => @write(:clear(@cursor))
     :undo => @undo()
+    :redo => @redo()
     :next_remark => @select_remark(1)
     :previous_remark => @select_remark(-1)
     :toggle_light => @set_light(
@@ -197,7 +239,11 @@ fn Game.suits_cursor(self, guest: GuestId) -> Bool {
 
 fn Game.seat(edit self, guest: GuestId) {
   if @is_solved() { return }
-  if @suits_cursor(guest) { @write(:seat(guest)) } else { @message = :unsuitable(guest, @cursor) }
+  if @suits_cursor(guest) {
+    @write(:seat(guest, @cursor))
+  } else {
+    @message = :unsuitable(guest, @cursor)
+  }
 }
 
 fn Game.pencil(edit self, guest: GuestId) {
@@ -207,22 +253,21 @@ fn Game.pencil(edit self, guest: GuestId) {
   } else if @board.occupant(@cursor) is some(sitter) {
     @message = :occupied(sitter)
   } else {
-    @write(:toggle_guess(guest))
+    guess = Guess { guest, chair: @cursor }
+    @write(if @board.guesses.has(guess) { :rub_out(guess) } else { :pencil(guess) })
   }
 }
 
-type Change = seat(GuestId) | toggle_guess(GuestId) | clear
-
-// Changes the chair at the cursor, in a way that can be undone. A solved tree stays as it is.
+// Changes the tree, in a way that can be undone. A solved tree stays as it is.
 fn Game.write(edit self, change: Change) {
-  proved require if change is :seat(guest) { @suits_cursor(guest) }
+  proved require if change is :seat(guest, chair) { chair == @cursor and @suits_cursor(guest) }
 
   if @is_solved() { return }
   var draft = @board
   match change {
-    :seat(guest) => draft.seat(guest, @cursor)
-    :toggle_guess(guest) => draft.toggle_guess(Guess { guest, chair: @cursor })
-    :clear => draft.clear(@cursor)
+    :seat(guest, chair) => draft.seat(guest, chair)
+    :pencil(guess) | :rub_out(guess) => draft.toggle_guess(guess)
+    :clear(chair) => draft.clear(chair)
   }
 
   if draft == @board { return }
@@ -235,13 +280,22 @@ fn Game.write(edit self, change: Change) {
     :misseated
   }
 
-  @history.push(replace(edit @board, draft))
+  @history.push(Revision { change, board: replace(edit @board, draft) })
+  @future.clear()
 }
 
 fn Game.undo(edit self) {
   if @is_solved() { return }
-  @board = @history.pop() else return
-  @message = :usual
+  Revision { change, board } = @history.pop() else return
+  @future.push(Revision { change, board: replace(edit @board, board) })
+  @message = :undone(change)
+}
+
+fn Game.redo(edit self) {
+  if @is_solved() { return }
+  Revision { change, board } = @future.pop() else return
+  @history.push(Revision { change, board: replace(edit @board, board) })
+  @message = :redone(change)
 }
 
 fn Game.select_remark(edit self, offset: Int) {
@@ -274,7 +328,11 @@ fn Game.hint(edit self) {
   }
 }
 
-pub fn Game.has_work_to_lose(self) -> Bool { not @history.is_empty() and not @is_solved() }
+pub fn Game.can_redo(self) -> Bool { not @future.is_empty() }
+
+pub fn Game.has_work_to_lose(self) -> Bool {
+  (not @history.is_empty() or @can_redo()) and not @is_solved()
+}
 
 fn Game.leave(edit self, departure: Departure) {
   match departure {

@@ -37,7 +37,7 @@ test "the right seating wins, stays put and leads to the next level" {
   }
 
   expect played.is_solved() and played.message == :solved
-  played.act(each(Action.clear, Action.undo, Action.seat(1)))
+  played.act(each(Action.clear, Action.undo, Action.redo, Action.seat(1)))
   expect played.is_solved()
   played.act(:confirm)
   expect played.level == :in_laws and not played.is_solved()
@@ -51,7 +51,7 @@ test "leaving asks first, but only if there's work to lose" {
   expect after([:seat(1), :leave(:start(:household)), :confirm]).level == :household
 }
 
-test "whatever one key does to the work so far, undo restores it" (actions: List<Action>) {
+test "whatever one key does to the work so far, undo or redo restores it" (actions: List<Action>) {
   var played = after([:pencil(1)])
   for drawn in actions {
     action: Action = match drawn {
@@ -63,7 +63,7 @@ test "whatever one key does to the work so far, undo restores it" (actions: List
     before = played
     played.act(action)
     if played.has_quit or played.puzzle != before.puzzle {
-      expect before.history.is_empty() or (action is :confirm and before.message is :confirming(_))
+      expect action is :confirm and before.message is :confirming(_)
       return
     }
 
@@ -72,6 +72,12 @@ test "whatever one key does to the work so far, undo restores it" (actions: List
       var undone = copy played
       undone.act(:undo)
       expect undone.board == before.board
+    }
+
+    if played.board != before.board and action is :undo {
+      var redone = copy played
+      redone.act(:redo)
+      expect redone.board == before.board and redone.history == before.history
     }
   }
 }

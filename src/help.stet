@@ -8,7 +8,7 @@ const key_guide: List<(Text, Text)> = [
   ("arrows", "move between chairs"),
   ("a-z", "seat the guest who has that initial"),
   ("A-Z", "pencil that guest in as a guess, or rub the guess out"),
-  ("x   u", "clear the chair; undo"),
+  ("x  u  U", "clear the chair; undo; redo"),
   ("Tab", "choose a remark and see what its term means (Shift-Tab goes back)"),
   ("Space", "light up (*) everyone that the term could mean from this chair (@)"),
   (", .  /", "light up other terms; light up those who'd use the term for @"),

@@ -41,3 +41,7 @@ test "each pattern is described under its own name" {
 test "the help doesn't have the bride and groom speak as each other's families do" {
   expect lines_below("How far the terms reach").join(" ").contains("bride and groom keep their own")
 }
+
+test "the help lists the keys that undo and redo" {
+  expect lines_below("Keys").has("x  u  U clear the chair; undo; redo")
+}

@@ -139,7 +139,7 @@ test "no note is cut short, however many guesses or lit chairs it lists" {
   size = each(smallest_window(played), (80, 24))
   everyone = played.puzzle.party.guests.map(guest => guest.name.first_bytes(1)).join("")
   for _ in played.puzzle.solution {
-    for keys in [everyone, ".", "/", "h", "h", "\x1b", "\t\x1b[C"] {
+    for keys in [everyone, "u", "U", ".", "/", "h", "h", "\x1b", "\t\x1b[C"] {
       grid = press(edit played, keys, size)
       expect_whole_note(played, grid)
     }

@@ -56,6 +56,7 @@ fn action_for(played: Game, key: Key) -> Action? {
     :char('h') => :hint
     :char('?') => :toggle_help
     :char('u') => :undo
+    :char('U') => :redo
     :char('n') => :leave(:start(played.level))
     :char('q') => :leave(:quit)
     :char(digit) if digit.is_digit() =>

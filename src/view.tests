@@ -151,17 +151,20 @@ test "a full tree that's wrong says so" {
   expect text.contains("there's muttering") and text.contains("✗ △Finn: △Dev is my father-in-law")
 }
 
-test "no one key loses work: the seating stays, or u brings it back" {
+test "no one key loses work: the seating stays, or u or U brings it back" {
   var played = sample_game()
   _ = type_keys(edit played, "Db{right}")
   before = played
 
-  // These are all the keys of one byte but Ctrl-C and Ctrl-Z, which are the terminal's, and u.
+  // These are all the keys of one byte but Ctrl-C and Ctrl-Z, which are the terminal's.
   byte = u8(each(0..128))
-  if byte is 3 | 26 | 'u' { return }
+  if byte is 3 | 26 { return }
   _ = type_keys(edit played, "{Char(byte)}".repeat(if byte is 'q' | 'n' { 2 } else { 1 }))
   expect not played.has_quit and played.puzzle == before.puzzle
-  if played.board != before.board { _ = type_keys(edit played, "u") }
+  if played.board != before.board {
+    _ = type_keys(edit played, if byte == 'u' { "U" } else { "u" })
+  }
+
   expect played.board == before.board
 }
 
@@ -198,11 +201,11 @@ test "no key changes or abandons work that isn't on the screen" (
   choices: List<u8>,
 ) {
   var played = sample_game()
-  _ = type_keys(edit played, "Db{right}")
+  _ = type_keys(edit played, "Db{right}du")
   for choice in choices.first_items(20) {
     before = played
     is_in_sight = type_keys(edit played, "", (columns, rows)).contains(" seated ")
-    _ = type_keys(edit played, "bdDxunq1?\r\r\r"[choice % 12..][..1], (columns, rows))
+    _ = type_keys(edit played, "bdDxuUnq1?\r\r\r"[choice % 13..][..1], (columns, rows))
     if played.has_quit or played.puzzle != before.puzzle or played.board != before.board {
       expect is_in_sight
     }
@@ -286,4 +289,17 @@ test "u and U step along the trees that the student has made, and only a change 
 
     expect played.board == trees[at]
   }
+}
+
+test "a small window neither redoes undone work nor lets go of it" {
+  var played = after_three_changes()
+  _ = type_keys(edit played, "uuu")
+  _ = type_keys(edit played, each("U", "q", "n\r", "2"), (59, 24))
+  expect not played.has_quit and writing_after(edit played, "U") == ["Bea", "", "", "", ""]
+}
+
+test "leaving a blank tree says that undone work will be lost, and then it is" {
+  var played = after_three_changes()
+  expect type_keys(edit played, "uuu" + each("q", "n", "2")).contains("all that U could put back")
+  expect writing_after(edit played, "\x1bn\rU") == ["", "", "", "", ""]
 }
