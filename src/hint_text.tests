@@ -175,3 +175,51 @@ test "each sentence of a hint is true, and each term is explained in its speaker
   expect longest >= if level is :mingling { 3 } else { level.min_steps }
   expect has_crossed_families == (level.hosts is :two_families)
 }
+
+// Seats guests in this order on level 5, seed 1, by their names and their chairs' numbers.
+fn level_five_with(seated: [(Str, Size)]) -> Game {
+  var played = fresh_game(1, :iroquois)
+  reader = study(edit played)
+  for (name, number) in seated {
+    _ = reader.seat(edit played, reader.guest_named(name), number - 1)
+  }
+
+  played
+}
+
+test "a hint treats a lucky guess just as it does an unlucky one" {
+  var lucky = level_five_with([("Paul", 8)]), unlucky = level_five_with([("Paul", 1)])
+  (right, wrong) = (press(edit lucky, "h"), press(edit unlucky, "h"))
+  expect chairs_marked(right, '?') == [7] and chairs_marked(wrong, '?') == [0]
+  expect read_note(right) == read_note(wrong) and read_note(right).body.starts_with(doubts)
+  expect read_note(right).heading.starts_with("Hint: where can ")
+    and not read_note(right).heading.contains("Paul")
+}
+
+test "a seat is borne out by seats that were filled after it" {
+  seated: List<(Str, Size)> = [("Paul", 8), ("Seth", 3), ("Bo", 1), ("Omar", 5)]
+    + [("Dora", 6), ("Tom", 7), ("Gus", 12), ("Ines", 2)]
+  var played = level_five_with(seated)
+  expect chairs_marked(press(edit played, "h"), '?') == []
+  heading = read_note(press(edit played, "h")).heading
+  expect heading.contains(" belongs in chair ")
+    and seated.all(((name, _)) => not heading.contains(name))
+}
+
+test "a seat that's borne out isn't marked, though another is" {
+  var played = level_five_with([("Ines", 2), ("Zoe", 6)])
+  reader = study(edit played)
+  expect chairs_marked(press(edit played, "h"), '?') == [5]
+  heading = read_note(press(edit played, "h")).heading
+  name = heading.words().get(1) else panic("the hint names nobody")
+  expect heading
+    == "Hint: {name} belongs in chair {reader.seatings()[0][reader.guest_named(name)] + 1}"
+}
+
+test "a seat that a deduction rules out is still dealt with first" {
+  var played = level_five_with([("Zoe", 2)])
+  expect chairs_marked(press(edit played, "h"), '?') == [1]
+  shown = read_note(press(edit played, "h"))
+  expect shown.heading == "Hint: Zoe has to move"
+    and shown.body.contains("Paul calls Zoe “daughter”.")
+}
