@@ -1,7 +1,10 @@
 import random
 import ./game { Game }
 import ./level { Level }
-import ./read_hint { expect_last_chair, expect_steps_to_follow, expect_terms_explained, true_tie }
+import ./read_hint {
+  all_conclusions, expect_last_chair, expect_steps_to_follow, expect_terms_explained,
+  seats_borne_out, true_tie,
+}
 import ./read_screen { press, read_chart, read_note }
 import ./read_tree { Grid }
 import ./samples { sample_party, sample_puzzle }
@@ -91,10 +94,10 @@ fn follow_deduction(
   answered = press(edit played, "h")
   (first, second, seats) = (read_note(nudged), read_note(answered), reader.seats_on(nudged))
 
-  // Just the wrong seats are doubted, and both notes say to disregard them.
+  // Every wrong seat is doubted, and both notes say to disregard those that are.
   doubted = chairs_marked(nudged, '?')
   for guest, seat in seats {
-    if seat is some(chair) { expect doubted.has(chair) == (chair != solution[guest]) }
+    if seat is some(chair) and chair != solution[guest] { expect doubted.has(chair) }
   }
 
   expect doubted.all(chair => seats.has(chair)) and chairs_marked(answered, '?') == doubted
@@ -222,4 +225,35 @@ test "a seat that a deduction rules out is still dealt with first" {
   shown = read_note(press(edit played, "h"))
   expect shown.heading == "Hint: Zoe has to move"
     and shown.body.contains("Paul calls Zoe “daughter”.")
+}
+
+test "a hint marks just the seats that the screen doesn't bear out, and moves a guest if it can" (
+  seed: u32,
+) {
+  var played = fresh_game(seed, each(Level.all)), rng = random.new(seed)
+  reader = study(edit played)
+  solution = reader.seatings()[0]
+
+  // Any number of guests sit down, most of them rightly, and none where a remark would get a ✗.
+  var seats: List<Size?> = solution.map(_ => none)
+  for guest in rng.sample(List.filled_by(seats.size, id => Size(id)), rng.below(seats.size)) {
+    chairs = reader.possible_chairs(seats, guest)
+    chair = if chairs.has(solution[guest]) and rng.chance(0.8) {
+      solution[guest]
+    } else {
+      rng.choice(chairs) else continue
+    }
+
+    seats[guest] = chair
+    _ = reader.seat(edit played, guest, chair)
+  }
+
+  settled = seats_borne_out(reader, seats)
+  shown = press(edit played, "h")
+  expect chairs_marked(shown, '?')
+    == seats.filter_map(seat => seat).filter(chair => not settled.has(chair)).sorted()
+  expect read_note(shown).heading.contains("in the right chair?")
+    == all_conclusions(reader, settled)
+      .any(found => seats[found.guest] is some(chair) and not found.chairs.has(chair))
+  _ = follow_deduction(edit played, reader, solution, shown)
 }

@@ -58,6 +58,23 @@ fn free_chairs(reader: Student, seats: [Size?], guest: Size) -> List<Size> {
   reader.chairs_for(guest).filter(chair => not seats.has(chair))
 }
 
+// Keeps those of a guest's chairs from which a remark could be true, given the other guest's.
+fn chairs_allowed(
+  reader: Student,
+  clue: Clue,
+  guest: Size,
+  own: [Size],
+  others: [Size],
+) -> List<Size> {
+  own.filter(chair => {
+    others.any(theirs => if guest == clue.speaker {
+      reader.is_true(clue, chair, theirs)
+    } else {
+      reader.is_true(clue, theirs, chair)
+    })
+  })
+}
+
 // Expects each step of an answer to follow from the seats and from the steps before it.
 pub fn expect_steps_to_follow(reader: Student, seats: [Size?], text: Str) -> Conclusion {
   var known: List<List<Size>?> = seats.map(seat => seat.map(chair => [chair]))
@@ -80,14 +97,8 @@ pub fn expect_steps_to_follow(reader: Student, seats: [Size?], text: Str) -> Con
     expect left.starts_with("just ") == (known[guest] is not none)
 
     others = known[other] else free_chairs(reader, seats, other)
-    possible = (known[guest] else free_chairs(reader, seats, guest)).filter(own => {
-      others.any(theirs => if guest == clue.speaker {
-        reader.is_true(clue, own, theirs)
-      } else {
-        reader.is_true(clue, theirs, own)
-      })
-    })
-
+    own = known[guest] else free_chairs(reader, seats, guest)
+    possible = chairs_allowed(reader, clue, guest, own, others)
     expect read_chairs(left.trim_prefix("just ")) == possible
     known[guest] = possible
     last = (guest, possible)
@@ -106,4 +117,67 @@ pub fn expect_last_chair(reader: Student, seats: [Size?], guest: Size, text: Str
   side = reader.guests[guest].pattern.map(pattern => " on the {pattern.title} side") else ""
   expect text == "Only chair {chairs[0] + 1} is still free for a {noun}{side}."
   Conclusion { guest, chairs, clues: [] }
+}
+
+// Returns all that a hint's kind of deduction can show from these seats. It has three remarks at
+// most, and each narrows a standing guest's chairs, and involves the guest who was narrowed last.
+pub fn all_conclusions(reader: Student, seats: [Size?]) -> List<Conclusion> {
+  options = List.filled_by(seats.size, guest => {
+    if seats[guest] is some(chair) {
+      List.filled(1, chair)
+    } else {
+      free_chairs(reader, seats, guest)
+    }
+  })
+
+  var found = List<Conclusion>()
+  for guest, chairs in options {
+    if seats[guest] is none { found.push(Conclusion { guest, chairs, clues: [] }) }
+  }
+
+  found + conclusions_after(reader, options, none)
+}
+
+fn conclusions_after(
+  reader: Student,
+  options: [List<Size>],
+  last: Conclusion?,
+) -> List<Conclusion> {
+  var found = List<Conclusion>()
+  for clue in reader.clues {
+    if last is some(link) and link.guest != clue.speaker and link.guest != clue.subject { continue }
+    for guest in [clue.speaker, clue.subject] {
+      chairs = chairs_allowed(
+        reader,
+        clue,
+        guest,
+        options[guest],
+        options[clue.speaker + clue.subject - guest],
+      )
+      if chairs == options[guest] { continue }
+      next = Conclusion { guest, chairs, clues: (last?.clues else []) + [clue] }
+      if next.clues.size < 3 {
+        var narrowed = copy options
+        narrowed[guest] = chairs
+        found.append(conclusions_after(reader, narrowed, next))
+      }
+
+      found.push(next)
+    }
+  }
+
+  found
+}
+
+// Returns the seats that follow from a blank tree, or from others of them that do.
+pub fn seats_borne_out(reader: Student, seats: [Size?]) -> List<Size?> {
+  var settled: List<Size?> = seats.map(_ => none)
+  loop {
+    before = copy settled
+    for found in all_conclusions(reader, before) {
+      if found.chairs is [only] and seats[found.guest] == only { settled[found.guest] = only }
+    }
+
+    if settled == before { return settled }
+  }
 }

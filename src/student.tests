@@ -84,7 +84,7 @@ fn Student.seatings_from(self, edit seats: List<Size?>) -> List<List<Size>> {
 }
 
 // The free chairs in which a guest would contradict nobody who is seated.
-fn Student.possible_chairs(self, seats: [Size?], guest: Size) -> List<Size> {
+pub fn Student.possible_chairs(self, seats: [Size?], guest: Size) -> List<Size> {
   @chairs_for(guest).filter(
     chair => not seats.has(chair) and @clues.all(clue => {
       if clue.speaker == guest and seats[clue.subject] is some(to) {
