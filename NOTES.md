@@ -4,13 +4,12 @@
 - **How far do the terms reach?** Textbook charts stop at blood relatives, but a wedding has in-laws. Here the spouse of an aunt or uncle is named as the pattern would suggest (an Iroquois father's brother's wife is a "mother"), the "-in-law" words have their narrow English meanings, and anyone more distant has no term at all.
 - **Should progress be saved?** The spec doesn't ask for it, so the program touches no files. Any level can be started directly instead.
 - **Should a long hint come in pages?** In a window of 20 rows, a hint can cover the families' labels, and sometimes the lowest chairs, until Esc. That's in a few of every hundred puzzles on level 8 (try `--level 8 --seed 29` at 60 by 20), and hasn't been seen at 22 rows or more. The other way out is to ask for a taller window.
-- **May a hint use the solution to mark wrong seats?** The spec's hint works from what's visible. The reasoning does, but the ? marks don't, and they give away every wrong seat at once. Without them, a hint would have to find a contradiction, which may take more than three remarks.
 - **Should the last two levels always need three remarks at once?** Level 7 says that it may, and about 1 puzzle in 20 does, so it's mostly a larger level 6. On level 8 it's about 1 in 3. Insisting would make a puzzle slower to appear.
 
 ## Rules that must always hold
 1. Nobody lies: every remark is true in its speaker's own pattern.
 2. Each puzzle has exactly one seating that fits every remark, and I can reach it from a blank tree without guessing.
-3. A hint never misleads me. It follows from what's on the screen, it explains its term, and there's always one to be had.
+3. A hint never misleads me. With its marks, it depends only on the tree, the guests, the remarks and my seats, never on the solution. It explains its term, it never builds on a wrong seat, and there's always one to be had.
 4. The light shows everyone that a term could mean from a chair, and nobody else.
 5. Two guests never share a chair, and I win exactly when my seating fits every remark.
 6. One slip of a finger never costs me my work. Whatever `u` takes back, `U` restores exactly, until I make a new change.
@@ -21,7 +20,9 @@
 - A guest can't be seated or pencilled in on a chair of the other sex, or on the other family's side if their family is known.
 - No deduction needs more than three remarks at once, and every guest is mentioned in at least one.
 - A remark gets ✓ or ✗ once both of its guests are seated. Nothing else tells a right seat from a wrong one, unless the student asks for a hint.
-- Hints ignore pencilled guesses, and never seat anyone. They deal with mistakes first. A hint uses the solution only to mark wrong seats with ?, so that its reasoning doesn't build on them.
+- Hints ignore pencilled guesses, and never seat anyone. A remark that's marked ✗ comes first, and that hint marks just its two guests with ?.
+- A seat is *borne out* if a hint's kind of deduction puts that guest in that chair, from a blank tree or from other seats that are borne out, whatever order they were filled in. Such a deduction is a chain of three remarks at most, each of which involves the guest that the one before it narrowed down.
+- Any other hint builds on just the seats that are borne out. It marks the rest with ?, right or wrong, says that they aren't settled yet, and counts them as free. If a deduction rules one of them out, it shows that, and otherwise it places a guest.
 - Seating a guest on a taken chair makes its guest stand. A chair's guesses come back when it's cleared, and clearing it again rubs them out.
 - Only a change to the tree, or another puzzle, ends what can be redone. A key that leaves the tree as it was isn't a change.
 - After `u` or `U`, the note names the change until the student does something else. Neither moves the cursor.

@@ -32,7 +32,7 @@ Any level fits a terminal of 80 by 24, and the tree grows with the window.
 The proofs are about the puzzle and the state of play, and stop short of the words, the drawing and the keys. They take as given the program's own account of who calls whom what, and of which chairs suit a guest. They don't rule out a panic.
 - Every puzzle has a seating in which each remark is true, no other seating fits, and every guest is mentioned. (Each one is checked as it's made, and the check is proved sufficient.)
 - Whatever mistakes are on the tree, a hint has three steps at most, and none of them leaves out a guest's true chair. It only sends a guest to their true chair, and only moves one who is in a wrong one.
-- A hint that two seats clash doubts the two guests of a remark that's false as seated, and at least one of them is wrongly seated. Any other hint doubts just the wrong seats. A hint is always about the tree as it stands, and neither a hint nor a pencilled guess seats anyone.
+- A hint that two seats clash doubts the two guests of a remark that's false as seated, and at least one of them is wrongly seated. Any other hint either doubts a seat or builds on it, and never builds on a wrong one. A hint is worked out from the party and the seats alone, is always about the tree as it stands, and neither a hint nor a pencilled guess seats anyone.
 - The chairs chosen for the light are exactly those that have its term.
 - Two guests never share a chair, nobody is in a chair that doesn't suit them, and until the puzzle is solved, a guest can be put in the cursor's chair if it does. Moving the cursor is only tested.
 - A full seating wins exactly when it fits every remark. The toast is only given for a win, and the muttering only when a remark is false. After a win, there are no more hints or refusals.
@@ -48,6 +48,7 @@ src/textbook.tests is a separate account of the four patterns, and src/student.t
 - That the names, the ✓ and ✗, and the light's stars are where they should be.
 - That an explanation names just the relatives whom its term covers, for every term in every pattern.
 - That a hint explains each term in its speaker's pattern, and that each of its sentences follows from the screen.
+- That a hint marks just the seats that aren't borne out, and rules one out first if it can.
 - That there's always a hint. Up to level 5, the samples are tried with every set of right seats. If a hint weren't found, the game would panic and ignore that key.
 - That no note is cut short, and that no key changes or abandons work in a window that's too small to show it.
 - That the generator finds a puzzle of the right size and difficulty for each level.

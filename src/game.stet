@@ -82,7 +82,9 @@ pub type Game {
   // After a win, the game has no more advice about the seating, since none could be followed.
   claim if @board.solves(@puzzle) { @message is :solved | :usual | :welcome }
   // The hint that's showing is the one for the seating as it stands.
-  claim if @message is :nudge(given) | :answer(given) { given == hint.find(@puzzle, @board.seats) }
+  claim if @message is :nudge(given) | :answer(given) {
+    given == hint.find(@puzzle.party, @board.seats)
+  }
   // When the game says that a remark is marked ✗, one is.
   claim if @message is :misseated { @board.has_false_remark(@puzzle.party) }
 
@@ -322,7 +324,7 @@ fn Game.hint(edit self) {
     if given.finding is :placed(found) { @cursor = found.chairs[0] }
     @message = :answer(given)
   } else {
-    given = hint.find(@puzzle, @board.seats)
+    given = hint.find(@puzzle.party, @board.seats)
     @selected_remark = given.remarks(@puzzle.party)[0]
     @message = :nudge(given)
   }

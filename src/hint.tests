@@ -1,17 +1,17 @@
 import random
 import ./generator
 import ./level { Level }
-import ./party { Party }
-import ./samples { sample_puzzle }
+import ./puzzle { Puzzle }
+import ./samples { sample_party }
 import ./textbook { textbook_term }
 
 test "a false remark is pointed out first" {
-  found = find(sample_puzzle(), [2, 0, none, none, none, none])
+  found = find(sample_party(), [2, 0, none, none, none, none])
   expect found.finding == :clash(0) and found.doubted == [0, 1]
 }
 
 test "a wrong seat is ruled out, and isn't built on" {
-  found = find(sample_puzzle(), [none, none, 2, 0, none, none])
+  found = find(sample_party(), [none, none, 2, 0, none, none])
   expect found.finding is :ruled_out(Deduction { guest: 3, .. })
   expect found.doubted == [3] and found.premises == [none, none, 2, none, none, none]
 }
@@ -56,7 +56,7 @@ test "from any start, right or wrong, doing as the hints say solves the puzzle" 
     }
 
     while seats != played.solution.map(chair => some(chair)) {
-      found = find(played, seats)
+      found = find(played.party, seats)
       expect not found.remarks(told).is_empty()
       for guest, premise in found.premises { expect premise is none or premise == seats[guest] }
       match found.finding {
@@ -83,13 +83,13 @@ test "from any start, right or wrong, doing as the hints say solves the puzzle" 
   }
 }
 
-// A hint is reasoned from the right seats alone, so these are all the cases that a puzzle has.
+// A wrong seat is never built on, so these give all the premises that a puzzle's hints can have.
 fn expect_a_hint(played: Puzzle, is_seated: fn(GuestId) -> Bool) {
   seats: Seats = List.filled_by(played.solution.size, guest => {
     if is_seated(guest) { played.solution[guest] } else { none }
   })
 
-  if seats.has(none) { expect find(played, seats).finding is :placed(_) }
+  if seats.has(none) { expect find(played.party, seats).finding is :placed(_) }
 }
 
 test "up to level 5, there's a hint whichever guests have been seated rightly" {

@@ -57,7 +57,7 @@ pub fn answer(told: Party, given: Hint) -> Note {
 
 fn preface(given: Hint) -> List<Text> {
   if given.doubted.is_empty() or given.finding is :clash(_) { return [] }
-  ["The remarks don't bear out any seat that's marked ?, so count it as free."]
+  ["Any seat that's marked ? isn't settled yet, so count it as free."]
 }
 
 fn reasoning(told: Party, given: Hint, found: Deduction) -> List<Text> {

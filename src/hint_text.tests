@@ -12,7 +12,7 @@ import ./student { Clue, Student, chairs_marked, fresh_game, keys_to_reach, stud
 
 fn notes(seats: [Size?]) -> (Note, Note) {
   played = sample_puzzle()
-  given = hint.find(played, seats)
+  given = hint.find(played.party, seats)
   (nudge(played.party, given), answer(played.party, given))
 }
 
@@ -82,7 +82,7 @@ fn follow_clash(edit played: Game, reader: Student, shown: Grid) {
   for chair in [from, to] { stand_up(edit played, chair) }
 }
 
-const doubts = "The remarks don't bear out any seat that's marked ?, so count it as free. "
+const doubts = "Any seat that's marked ? isn't settled yet, so count it as free. "
 
 // Checks a nudge and its answer, and does as they say. Returns the remarks of the answer's steps.
 fn follow_deduction(
