@@ -145,3 +145,24 @@ test "no note is cut short, however many guesses or lit chairs it lists" {
     }
   }
 }
+
+// Expects every chair to show, and below them, each side's pattern.
+fn expect_whole_tree(played: Game, grid: Grid) {
+  expect read_chart(grid).chairs.map(chair => chair.pattern)
+    == played.puzzle.party.tree.chairs.map(chair => chair.pattern)
+}
+
+test "in the smallest window, a long hint leaves the tree and both sides' patterns showing" {
+  var played = fresh_game(each(76, 29), :mingling)
+  while not played.is_solved() {
+    for _ in 0..8 {
+      grid = press(edit played, "h", (60, 20))
+      expect_whole_tree(played, grid)
+      heading = read_note(grid).heading
+      if heading.contains(" belongs in ") {
+        _ = press(edit played, heading.trim_prefix("Hint: ").first_bytes(1).lower_ascii(), (60, 20))
+        break
+      }
+    }
+  }
+}
