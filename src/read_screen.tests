@@ -15,8 +15,18 @@ pub fn press(edit played: Game, keys: Str, size: (Int, Int) = (80, 24)) -> Grid 
   cells(session.render((edit provider) => with ui.View = edit provider { view.show(edit played) }))
 }
 
+// Presses h, and again for as long as the bottom row says that there's more. Returns each screen.
+pub fn turn_pages(edit played: Game, size: (Int, Int)) -> List<Grid> {
+  var pages = List<Grid>()
+  loop {
+    grid = press(edit played, "h", size)
+    pages.push(grid)
+    if not text_of(grid[grid.size - 1]).contains("h for more") { return pages }
+  }
+}
+
 // The rows of the rules that divide the screen. A long note may cover some of them.
-fn rules(grid: Grid) -> List<Size> {
+pub fn rules(grid: Grid) -> List<Size> {
   List.filled_by(grid.size, row => Size(row)).filter(row => grid[row][0].symbol == '─')
 }
 

@@ -1,6 +1,9 @@
 // These tests play from the screen alone, and judge it by the textbook.
 import random
-import ./read_screen { press, read_chairs, read_chart, read_guests, read_note, read_remarks }
+import ./level
+import ./read_screen {
+  press, read_chairs, read_chart, read_guests, read_note, read_remarks, rules, turn_pages,
+}
 import ./read_tree { Grid }
 import ./student { Student, chairs_marked, fresh_game, keys_to_reach, study }
 
@@ -152,6 +155,9 @@ fn expect_whole_tree(played: Game, grid: Grid) {
     == played.puzzle.party.tree.chairs.map(chair => chair.pattern)
 }
 
+// The key that seats the guest whom an answer names.
+fn initial_in(heading: Str) -> Text { heading.trim_prefix("Hint: ").first_bytes(1).lower_ascii() }
+
 test "in the smallest window, a long hint leaves the tree and both sides' patterns showing" {
   var played = fresh_game(each(76, 29), :mingling)
   while not played.is_solved() {
@@ -160,9 +166,55 @@ test "in the smallest window, a long hint leaves the tree and both sides' patter
       expect_whole_tree(played, grid)
       heading = read_note(grid).heading
       if heading.contains(" belongs in ") {
-        _ = press(edit played, heading.trim_prefix("Hint: ").first_bytes(1).lower_ascii(), (60, 20))
+        _ = press(edit played, initial_in(heading), (60, 20))
         break
       }
     }
+  }
+}
+
+// Reads a nudge and then its answer, a page at a time, and expects each to say just what it does in
+// a large window. Returns the answer's heading.
+fn expect_whole_hint(edit played: Game, size: (Int, Int)) -> Text {
+  var in_large_window = copy played, heading = ""
+  for _ in ["nudge", "answer"] {
+    [large] = turn_pages(edit in_large_window, (132, 43)) else panic("it should fit on one page")
+    (whole, pages) = (read_note(large), turn_pages(edit played, size))
+    expect without_spaces(pages.map(page => read_note(page).body).join(""))
+      == without_spaces(whole.body)
+    for index, page in pages {
+      expect_whole_tree(played, page)
+      expect chairs_marked(page, '?') == chairs_marked(large, '?')
+        and chairs_marked(page, '*') == chairs_marked(large, '*')
+      heading = read_note(page).heading
+      if index == pages.size - 1 {
+        expect heading == whole.heading
+      } else {
+        // It has used all of the room below the tree, and doesn't offer the answer yet.
+        expect rules(page)[1] == rules(page)[0] + 1
+        expect heading == whole.heading.trim_suffix(" (h for the answer)")
+      }
+    }
+  }
+
+  heading
+}
+
+// Most of the draws are of level 8 and the smallest window, where a hint is likeliest not to fit.
+test "in any window, a hint leaves the whole tree showing, and all of it can be read" (seed: u32) {
+  var rng = random.new(seed)
+  var played = fresh_game(seed, level.numbered(min(1 + rng.below(24), 8)))
+  (reader, least) = (study(edit played), smallest_window(played))
+  for _ in reader.guests {
+    size = if rng.chance(0.8) { least } else { (least.0 + rng.below(40), least.1 + rng.below(12)) }
+    heading = expect_whole_hint(edit played, size)
+    if heading.contains(" belongs in ") {
+      _ = press(edit played, initial_in(heading))
+    } else {
+      _ = press(edit played, "u")
+    }
+
+    if rng.chance(0.2) { _ = reader.seat_at_random(edit played, edit rng, 1) }
+    if played.is_solved() { return }
   }
 }
