@@ -3,7 +3,7 @@
 ## Open questions
 - **How far do the terms reach?** Textbook charts stop at blood relatives, but a wedding has in-laws. Here the spouse of an aunt or uncle is named as the pattern would suggest (an Iroquois father's brother's wife is a "mother"), the "-in-law" words have their narrow English meanings, and anyone more distant has no term at all.
 - **Should progress be saved?** The spec doesn't ask for it, so the program touches no files. Any level can be started directly instead.
-- **Should a long hint come in pages?** In a window of 20 rows, a hint can cover the families' labels, and sometimes the lowest chairs, until Esc. That's in a few of every hundred puzzles on level 8 (try `--level 8 --seed 29` at 60 by 20), and hasn't been seen at 22 rows or more. The other way out is to ask for a taller window.
+- **Should `h` lead from the answer back to the nudge?** “After the answer's last page, h returns to its first” is taken to mean the answer's first page. So an answer of one page stays put, and Esc and then `h` shows the nudge again.
 - **Should the last two levels always need three remarks at once?** Level 7 says that it may, and about 1 puzzle in 20 does, so it's mostly a larger level 6. On level 8 it's about 1 in 3. Insisting would make a puzzle slower to appear.
 
 ## Rules that must always hold
@@ -13,6 +13,7 @@
 4. The light shows everyone that a term could mean from a chair, and nobody else.
 5. Two guests never share a chair, and I win exactly when my seating fits every remark.
 6. One slip of a finger never costs me my work. Whatever `u` takes back, `U` restores exactly, until I make a new change.
+7. In every window that the game accepts, a hint never hides a chair or the line that gives each side's pattern, and I can read all of it.
 
 ## Other rules
 - The bride and groom count as married. Marriages are between a woman and a man, as on the textbook charts.
@@ -29,4 +30,5 @@
 - Quitting with q or starting another puzzle asks first if there's unfinished work, which includes work that can be redone, even on a blank tree. Ctrl-C doesn't ask.
 - A solved tree can't be changed. Enter goes to the next level, and the last level repeats.
 - A window that's under 60 by 20, or narrower than the tree, shows a request for more room. Until it has that, keys can only open the help, or leave a puzzle that has no work to lose.
-- In a small window, a long note takes its room from the remarks, and then from what's above them. The remark that Tab has chosen still shows above its explanation, and Esc puts a hint away.
+- In a small window, a long note takes its room from the remarks, and then from the list of guests. The remark that Tab has chosen still shows above its explanation, and Esc puts a hint away.
+- A hint that doesn't fit below the sides' patterns comes in pages, and the bottom row says which page it is and whether there's more. `h` gives the answer only after the nudge's last page. If the window is resized, the hint keeps its page number, or shows its last page if there are now fewer.

@@ -24,7 +24,7 @@ Any level fits a terminal of 80 by 24, and the tree grows with the window.
 | Tab, Shift-Tab | Choose a remark, and see what its term means |
 | Space | Light up everyone that the term could mean from this chair |
 | `,` `.` and `/` | Light up other terms; light up those who would use the term for this chair |
-| `h` | Get a hint, and again for its answer |
+| `h` | Get a hint, and again for its next page, or its answer |
 | `n`, `1` to `8` | Start a fresh puzzle; go to a level |
 | `?`, Esc, `q` | Help; put the light or hint away; quit |
 
@@ -33,6 +33,7 @@ The proofs are about the puzzle and the state of play, and stop short of the wor
 - Every puzzle has a seating in which each remark is true, no other seating fits, and every guest is mentioned. (Each one is checked as it's made, and the check is proved sufficient.)
 - Whatever mistakes are on the tree, a hint has three steps at most, and none of them leaves out a guest's true chair. It only sends a guest to their true chair, and only moves one who is in a wrong one.
 - A hint that two seats clash doubts the two guests of a remark that's false as seated, and at least one of them is wrongly seated. Any other hint either doubts a seat or builds on it, and never builds on a wrong one. A hint is worked out from the party and the seats alone, is always about the tree as it stands, and neither a hint nor a pencilled guess seats anyone.
+- A hint's answer only comes after the nudge's last page. Counting the pages that a window needs is only tested.
 - The chairs chosen for the light are exactly those that have its term.
 - Two guests never share a chair, nobody is in a chair that doesn't suit them, and until the puzzle is solved, a guest can be put in the cursor's chair if it does. Moving the cursor is only tested.
 - A full seating wins exactly when it fits every remark. The toast is only given for a win, and the muttering only when a remark is false. After a win, there are no more hints or refusals.
@@ -50,6 +51,7 @@ src/textbook.tests is a separate account of the four patterns, and src/student.t
 - That a hint explains each term in its speaker's pattern, and that each of its sentences follows from the screen.
 - That a hint marks just the seats that aren't borne out, and rules one out first if it can.
 - That there's always a hint. Up to level 5, the samples are tried with every set of right seats. If a hint weren't found, the game would panic and ignore that key.
+- That every page of a hint leaves the whole tree and both sides' patterns showing, and that the pages together have all of its words, in the smallest window and in random ones.
 - That no note is cut short, and that no key changes or abandons work in a window that's too small to show it.
 - That the generator finds a puzzle of the right size and difficulty for each level.
 - The other notes, the help's chart, level 5's introduction, and which key does what. The prose of the help and the other introductions is only checked for a few phrases.

@@ -27,7 +27,7 @@ pub type Action =
   | reverse_light
   | next_term
   | previous_term
-  | hint
+  | hint(page_count: Size)  // The pages that the window needs for the note that's showing.
   | toggle_help
   | leave(Departure)
   | confirm
@@ -64,6 +64,7 @@ pub type Game {
   pub readonly selected_remark: Size = 0,
   pub readonly light: Light? = none,
   pub readonly message: Message = :welcome,
+  pub readonly hint_page: Size = 0,  // Counted from 0, within the nudge or the answer.
   pub readonly is_help_open: Bool = false,
   pub readonly has_quit: Bool = false,
 }
@@ -177,6 +178,14 @@ pub fn Game.act(edit self, action: Action) {
     @puzzle == before.puzzle and @board == before.board
   }
 
+  // The answer only comes after the nudge's last page, and starts on its own first.
+  claim if @message is :answer(_) and before.message is not :answer(_) {
+    before.message is :nudge(_)
+      and action is :hint(page_count)
+      and before.hint_page + 1 >= page_count
+      and @hint_page == 0
+  }
+
   // A guest can always be put in a chair that suits them.
   claim if action is :seat(guest) and not before.is_solved() and before.suits_cursor(guest) {
     @board.seats[guest] == before.cursor
@@ -204,7 +213,7 @@ pub fn Game.act(edit self, action: Action) {
     :reverse_light => @set_light(@light_or_new().reversed())
     :next_term => @set_light(@light_or_new().with_other_term(@puzzle.party.tree, 1))
     :previous_term => @set_light(@light_or_new().with_other_term(@puzzle.party.tree, -1))
-    :hint => @hint()
+    :hint(page_count) => @hint(page_count)
     :toggle_help => @is_help_open = not @is_help_open
     :leave(departure) => if @has_work_to_lose() {
       @message = :confirming(departure)
@@ -316,19 +325,27 @@ fn Game.set_light(edit self, shining: Light?) {
   @message = :usual
 }
 
-// Asking again gives the answer, and then goes back to the nudge. A hint never seats anyone.
-fn Game.hint(edit self) {
+// Asking again turns the nudge's pages, and then goes around the answer's. It never seats anyone.
+fn Game.hint(edit self, page_count: Size) {
   if @is_solved() { return }
+  if @is_hinting() and @hint_page + 1 < page_count {
+    @hint_page += 1
+    return
+  }
+
+  @hint_page = 0
   @light = none
   if @message is :nudge(given) {
     if given.finding is :placed(found) { @cursor = found.chairs[0] }
     @message = :answer(given)
-  } else {
+  } else if @message is not :answer(_) {
     given = hint.find(@puzzle.party, @board.seats)
     @selected_remark = given.remarks(@puzzle.party)[0]
     @message = :nudge(given)
   }
 }
+
+pub fn Game.is_hinting(self) -> Bool { @message is :nudge(_) | :answer(_) }
 
 pub fn Game.can_redo(self) -> Bool { not @future.is_empty() }
 

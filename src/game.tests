@@ -81,3 +81,14 @@ test "whatever one key does to the work so far, undo or redo restores it" (actio
     }
   }
 }
+
+test "h goes through the nudge's pages, and then around the answer's" {
+  var played = sample_game(), seen = List<(Bool, Size)>()
+  for page_count in [1, 2, 2, 3, 3, 3] {
+    played.act(:hint(page_count))
+    expect played.is_hinting()
+    seen.push((played.message is :answer(_), played.hint_page))
+  }
+
+  expect seen == [(false, 0), (false, 1), (true, 0), (true, 1), (true, 2), (true, 0)]
+}

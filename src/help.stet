@@ -12,7 +12,7 @@ const key_guide: List<(Text, Text)> = [
   ("Tab", "choose a remark and see what its term means (Shift-Tab goes back)"),
   ("Space", "light up (*) everyone that the term could mean from this chair (@)"),
   (", .  /", "light up other terms; light up those who'd use the term for @"),
-  ("h", "get a hint, and press it again for the answer"),
+  ("h", "get a hint, and press it again for its next page, or the answer"),
   ("n  1-8", "start a fresh puzzle; go to a level"),
   ("Esc  q", "put the light or the hint away; quit"),
 ]

@@ -5,6 +5,9 @@ import ./hint { Hint }
 import ./party { Party, Remark }
 import ./phrases { Note, as_seated, explain_term, list_chairs }
 
+// This ends the heading of a nudge that has an answer.
+pub const answer_offer = " (h for the answer)"
+
 pub fn nudge(told: Party, given: Hint) -> Note {
   remarks = given.remarks(told).map(index => told.remarks[index])
   var lines = preface(given), explained = Set<Text>()
@@ -36,8 +39,8 @@ pub fn nudge(told: Party, given: Hint) -> Note {
       "Hint: {names} can't both be in the right chairs"
     }
     :ruled_out(found) =>
-      "Hint: is {told.guests[found.guest].name} in the right chair? (h for the answer)"
-    :placed(found) => "Hint: where can {told.guests[found.guest].name} sit? (h for the answer)"
+      "Hint: is {told.guests[found.guest].name} in the right chair?{answer_offer}"
+    :placed(found) => "Hint: where can {told.guests[found.guest].name} sit?{answer_offer}"
   }
 
   Note { heading, body: lines.join("\n") }

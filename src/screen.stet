@@ -4,6 +4,7 @@ import ./commentary
 import ./diagram { Look, Mark }
 import ./family
 import ./game { Game }
+import ./hint_text
 import ./kinship { Pattern }
 import ./level { Level }
 import ./palette
@@ -27,6 +28,11 @@ pub fn has_room(played: Game, columns: Int, rows: Int) -> Bool {
   columns >= needed_columns(played) and rows >= min_rows
 }
 
+// The number of pages that the note takes. A window that has no room shows none.
+pub fn page_count(played: Game, columns: Int, rows: Int) -> Size {
+  if has_room(played, columns, rows) { note_pages(played, columns, rows).size } else { 0 }
+}
+
 pub fn draw(edit frame: Frame, played: Game) {
   drawn = played.puzzle.party.tree
   if not has_room(played, frame.columns, frame.rows) {
@@ -37,16 +43,19 @@ pub fn draw(edit frame: Frame, played: Game) {
 
   guests = guest_rows(played, frame.columns)
   remarks = RemarkList.new(played, frame.columns - 1)
-  room = frame.rows - fixed_rows - guests.size
-  tree_rows = tree_height(played, frame.columns, room - remarks.full_height())
+  tree_rows = tree_height(played, frame.columns, frame.rows)
   var tree_frame = Frame.new((frame.columns, tree_rows))
   diagram.draw(edit tree_frame, drawn, looks(played))
   frame.put_frame(0, 0, tree_frame)
   draw_family_rule(edit frame, tree_rows, played)
   put_rows(edit frame, tree_rows + 1, guests)
 
-  // The note takes the rows that it needs from the remarks, and then from whatever is above them.
-  (heading, body) = wrap_note(commentary.note(played, played.message), frame.columns)
+  // A window that has grown may have fewer pages than the student had turned.
+  pages = note_pages(played, frame.columns, frame.rows)
+  page = min(played.hint_page, pages.size - 1)
+  Page { heading, body } = pages[page]
+
+  // The note takes the rows that it needs from the remarks, and then from the guests.
   below_guests = tree_rows + guests.size + 2
   note_top = max(min(frame.rows - 2 - body.size, below_guests + remarks.full_height()), 0)
 
@@ -61,13 +70,15 @@ pub fn draw(edit frame: Frame, played: Game) {
   frame.put_frame(0, note_top, Frame.new((frame.columns, frame.rows - note_top)))
   draw_rule(edit frame, note_top, heading)
   put_rows(edit frame, note_top + 1, body)
-  draw_keys(edit frame, played)
+  draw_keys(edit frame, played, page_label(page, pages.size))
 }
 
-// Shares `room` between the tree and the note. It doesn't depend on the note that's showing, so the
-// tree stays still during a puzzle.
-fn tree_height(played: Game, columns: Int, room: Int) -> Int {
+// Shares the spare rows between the tree and the note. It doesn't depend on the note that's
+// showing, so the tree stays still during a puzzle.
+fn tree_height(played: Game, columns: Int, rows: Int) -> Int {
   drawn = played.puzzle.party.tree
+  remark_rows = RemarkList.new(played, columns - 1).full_height()
+  room = rows - fixed_rows - guest_rows(played, columns).size - remark_rows
   welcome_rows = wrap_text(commentary.note(played, :welcome).body, columns).size
   at_most = room - max(welcome_rows, 2)
   wanted = max(room - roomy_note_rows, diagram.comfortable_rows(drawn, columns) + 2)
@@ -174,7 +185,13 @@ fn draw_remarks(edit frame: Frame, played: Game, remarks: RemarkList, top: Int, 
   frame.put(frame.columns - 2 - tui.display_width(progress), top - 1, progress, Style {})
 }
 
-fn draw_keys(edit frame: Frame, played: Game) {
+fn page_label(page: Int, count: Int) -> Text {
+  if count == 1 { return "" }
+  " Page {page + 1} of {count}{if page + 1 < count { ": h for more" } else { "" }} "
+}
+
+// Draws the label, and after it, as many of the keys as fit.
+fn draw_keys(edit frame: Frame, played: Game, label: Str) {
   always: List<(Str, Str)> = [("?", "help")]
   keys: List<(Str, Str)> = if played.light is not none {
     [
@@ -198,7 +215,7 @@ fn draw_keys(edit frame: Frame, played: Game) {
     ]
   }
 
-  frame.put(0, frame.rows - 1, "", Style {})
+  frame.put(0, frame.rows - 1, label, palette.lit)
   for (key, use) in always + keys {
     if frame.write_position().0 + tui.display_width(" {key} {use}") > frame.columns { break }
     frame.append(" {key}", palette.key)
@@ -211,11 +228,26 @@ fn draw_rule(edit frame: Frame, row: Int, heading: Str) {
   if not heading.is_empty() { frame.put(2, row, " {heading} ", palette.strong) }
 }
 
-// Returns as much of a note's heading as fits in a rule, and the rows that go below that.
-fn wrap_note(note: Note, columns: Int) -> (Text, List<List<Run>>) {
+// As much of a note's heading as fits in a rule, and the rows that go below that.
+data Page { heading: Text, body: List<List<Run>> }
+
+// A hint comes in pages that fit below the families' labels. Any other note has one page.
+fn note_pages(played: Game, columns: Int, rows: Int) -> List<Page> {
+  whole = wrap_note(commentary.note(played, played.message), columns)
+  if not played.is_hinting() { return [whole] }
+
+  // The labels, the heading and the keys take a row each.
+  page_rows = rows - tree_height(played, columns, rows) - 3
+  early_heading = whole.heading.trim_suffix(hint_text.answer_offer)
+  var pages = whole.body.chunks(page_rows).map(body => Page { heading: early_heading, body })
+  pages[pages.size - 1].heading = whole.heading
+  pages
+}
+
+fn wrap_note(note: Note, columns: Int) -> Page {
   heading = tui.wrap([Run { text: note.heading, style: palette.strong }], columns - 4)
   in_rule = heading[0].map(run => run.text).join("")
-  (in_rule.trim_end(), heading[1..] + wrap_text(note.body, columns))
+  Page { heading: in_rule.trim_end(), body: heading[1..] + wrap_text(note.body, columns) }
 }
 
 // Wraps text for `put_rows`, which leaves a margin on each side.

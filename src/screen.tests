@@ -4,7 +4,7 @@ import ./level
 import ./read_screen {
   press, read_chairs, read_chart, read_guests, read_note, read_remarks, rules, turn_pages,
 }
-import ./read_tree { Grid }
+import ./read_tree { Grid, text_of }
 import ./student { Student, chairs_marked, fresh_game, keys_to_reach, study }
 
 // The least window that the game will show this puzzle in.
@@ -128,13 +128,12 @@ test "every guess on a chair can be read, even when the chair has room for only 
 
 fn without_spaces(text: Str) -> Text { text.words().list().join("") }
 
-// Expects the screen to have every word of what the game is saying. Only a hint may cover the tree.
-fn expect_whole_note(played: Game, grid: Grid) {
-  (said, seen) = (commentary.note(played, played.message), read_note(grid))
-  expect without_spaces(seen.heading + seen.body) == without_spaces(said.heading + said.body)
-  if played.message is not :nudge(_) | :answer(_) {
-    expect read_chart(grid).chairs.size == played.puzzle.solution.size
-  }
+// Expects these screens to have every word of what the game is saying, and the whole tree.
+fn expect_whole_note(played: Game, pages: [Grid]) {
+  (said, seen) = (commentary.note(played, played.message), pages.map(page => read_note(page)))
+  expect without_spaces(seen[seen.size - 1].heading + seen.map(note => note.body).join(""))
+    == without_spaces(said.heading + said.body)
+  for page in pages { expect_whole_tree(played, page) }
 }
 
 test "no note is cut short, however many guesses or lit chairs it lists" {
@@ -143,8 +142,13 @@ test "no note is cut short, however many guesses or lit chairs it lists" {
   everyone = played.puzzle.party.guests.map(guest => guest.name.first_bytes(1)).join("")
   for _ in played.puzzle.solution {
     for keys in [everyone, "u", "U", ".", "/", "h", "h", "\x1b", "\t\x1b[C"] {
-      grid = press(edit played, keys, size)
-      expect_whole_note(played, grid)
+      pages: List<Grid> = if keys == "h" {
+        turn_pages(edit played, size)
+      } else {
+        [press(edit played, keys, size)]
+      }
+
+      expect_whole_note(played, pages)
     }
   }
 }
@@ -157,21 +161,6 @@ fn expect_whole_tree(played: Game, grid: Grid) {
 
 // The key that seats the guest whom an answer names.
 fn initial_in(heading: Str) -> Text { heading.trim_prefix("Hint: ").first_bytes(1).lower_ascii() }
-
-test "in the smallest window, a long hint leaves the tree and both sides' patterns showing" {
-  var played = fresh_game(each(76, 29), :mingling)
-  while not played.is_solved() {
-    for _ in 0..8 {
-      grid = press(edit played, "h", (60, 20))
-      expect_whole_tree(played, grid)
-      heading = read_note(grid).heading
-      if heading.contains(" belongs in ") {
-        _ = press(edit played, initial_in(heading), (60, 20))
-        break
-      }
-    }
-  }
-}
 
 // Reads a nudge and then its answer, a page at a time, and expects each to say just what it does in
 // a large window. Returns the answer's heading.
@@ -198,6 +187,33 @@ fn expect_whole_hint(edit played: Game, size: (Int, Int)) -> Text {
   }
 
   heading
+}
+
+test "in the smallest window, a long hint leaves the tree and both sides' patterns showing" {
+  var played = fresh_game(each(76, 29), :mingling)
+  for _ in 0..20 {
+    heading = expect_whole_hint(edit played, (60, 20))
+    _ = press(edit played, initial_in(heading))
+  }
+
+  expect played.is_solved()
+}
+
+test "a hint says which page it's on, and keeps its place until it's put away" {
+  var played = fresh_game(76, :mingling)
+  [first, second] = turn_pages(edit played, (60, 20)) else panic("the nudge has two pages")
+  expect text_of(first[19]).starts_with(" Page 1 of 2: h for more  ? help")
+  expect text_of(second[19]).starts_with(" Page 2 of 2  ? help")
+  expect press(edit played, "??", (60, 20)) == second
+  expect press(edit played, "\x1bh", (60, 20)) == first
+}
+
+test "a window that's resized in the middle of a hint goes on with it" {
+  var played = fresh_game(76, :mingling), in_large_window = fresh_game(76, :mingling)
+  _ = press(edit played, "hh", (60, 20))
+  _ = press(edit played, "h", (59, 20))
+  expect press(edit played, "", (132, 43)) == press(edit in_large_window, "h", (132, 43))
+  expect press(edit played, "h", (132, 43)) == press(edit in_large_window, "h", (132, 43))
 }
 
 // Most of the draws are of level 8 and the smallest window, where a hint is likeliest not to fit.

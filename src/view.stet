@@ -9,7 +9,7 @@ import ./screen
 // This runs again after every key, so change the state only inside a handler.
 pub fn show(edit played: Game) {
   ui.with_size((columns, rows) => {
-    handle_keys(edit played, screen.has_room(played, columns, rows))
+    handle_keys(edit played, columns, rows)
     if played.has_quit { ui.quit() }
     if played.is_help_open {
       help.show()
@@ -19,17 +19,21 @@ pub fn show(edit played: Game) {
   })
 }
 
-fn handle_keys(edit played: Game, has_room: Bool) {
+fn handle_keys(edit played: Game, columns: Int, rows: Int) {
   ui.intercept_keys(event => {
     action = match event {
       :key(:escape | :enter | :char('?' | 'q'), :plain) if played.is_help_open => Action.toggle_help
       _ if played.is_help_open => return false
       :key(:tab, :shift) => Action.previous_remark
+      :key(:char('h'), :plain) => Action.hint(screen.page_count(played, columns, rows))
       :key(key, :plain) => action_for(played, key) else return false
       else => return false
     }
 
-    if has_room or is_safe_unseen(played, action) { played.act(action) }
+    if screen.has_room(played, columns, rows) or is_safe_unseen(played, action) {
+      played.act(action)
+    }
+
     true
   })
 }
@@ -53,7 +57,6 @@ fn action_for(played: Game, key: Key) -> Action? {
     :enter => :confirm
     :escape => :dismiss
     :char('x') | :backspace | :delete => :clear
-    :char('h') => :hint
     :char('?') => :toggle_help
     :char('u') => :undo
     :char('U') => :redo

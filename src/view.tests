@@ -99,7 +99,8 @@ test "the light tries other terms, and shines the other way" {
 test "h nudges, h again shows the chair, and the student still does the seating" {
   expect screen_after("h").contains("where can Cleo sit?") and starred(screen_after("h")) == []
   expect starred(screen_after("hh")) == [3] and screen_after("hh").contains("0 of 6 seated")
-  expect screen_after("hhc").contains("1 of 6 seated") and screen_after("hhh").contains("where can")
+  expect screen_after("hhc").contains("1 of 6 seated") and screen_after("hhh") == screen_after("hh")
+  expect screen_after("hh\x1bh") == screen_after("h")
   expect screen_after("dh").contains("?△1")
 }
 
@@ -205,7 +206,7 @@ test "no key changes or abandons work that isn't on the screen" (
   for choice in choices.first_items(20) {
     before = played
     is_in_sight = type_keys(edit played, "", (columns, rows)).contains(" seated ")
-    _ = type_keys(edit played, "bdDxuUnq1?\r\r\r"[choice % 13..][..1], (columns, rows))
+    _ = type_keys(edit played, "bdDxuUhnq1?\r\r\r"[choice % 14..][..1], (columns, rows))
     if played.has_quit or played.puzzle != before.puzzle or played.board != before.board {
       expect is_in_sight
     }

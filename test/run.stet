@@ -31,7 +31,7 @@ fn main() {
   terminal.add("8".bytes)
   wait_for(terminal, edit screen, "0 of 20 seated")
   for seated in 1..=20 {
-    terminal.add("hh".bytes)
+    terminal.add("hhh".bytes)  // A nudge may have two pages, and a spare h leaves the answer up.
     wait_for(terminal, edit screen, " belongs in chair ")
     shown = screen.frame(0).text()
     name = shown.cut_text("Hint: ").1 else panic("the hint names nobody")
