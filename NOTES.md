@@ -3,21 +3,23 @@
 ## Open questions
 - **How far do the terms reach?** Textbook charts stop at blood relatives, but a wedding has in-laws. Here the spouse of an aunt or uncle is named as the pattern would suggest (an Iroquois father's brother's wife is a "mother"), the "-in-law" words have their narrow English meanings, and anyone more distant has no term at all.
 - **Should progress be saved?** The spec doesn't ask for it, so the program touches no files. Any level can be started directly instead.
-- **Should `h` lead from the answer back to the nudge?** “After the answer's last page, h returns to its first” is taken to mean the answer's first page. So an answer of one page stays put, and Esc and then `h` shows the nudge again.
 - **Should the last two levels always need three remarks at once?** Level 7 says that it may, and about 1 puzzle in 20 does, so it's mostly a larger level 6. On level 8 it's about 1 in 3. Insisting would make a puzzle slower to appear.
+- **Should the chooser open when only the tree is too wide?** “A window that's too small” is taken to mean any that shows the request for more room. So `0` does nothing at 60 columns if the tree needs 66, though the chooser itself would fit. The puzzle that Enter starts may need a wider window, as one from `n` may.
 
 ## Rules that must always hold
 1. Nobody lies: every remark is true in its speaker's own pattern.
-2. Each puzzle has exactly one seating that fits every remark, and I can reach it from a blank tree without guessing.
+2. In all six patterns and any pair, each puzzle has exactly one seating that fits every remark, and hints lead me to it from a blank tree without a guess.
 3. A hint never misleads me. With its marks, it depends only on the tree, the guests, the remarks and my seats, never on the solution. It explains its term, it never builds on a wrong seat, and there's always one to be had.
 4. The light shows everyone that a term could mean from a chair, and nobody else.
 5. Two guests never share a chair, and I win exactly when my seating fits every remark.
 6. One slip of a finger never costs me my work. Whatever `u` takes back, `U` restores exactly, until I make a new change.
 7. In every window that the game accepts, a hint never hides a chair or the line that gives each side's pattern, and I can read all of it.
+8. While a choice is in force, every puzzle is in the patterns that I chose. A family on its own speaks the first. Of two, the bride's speaks the first, and the groom's the second, or any of the other five if I chose only one.
 
 ## Other rules
 - The bride and groom count as married. Marriages are between a woman and a man, as on the textbook charts.
 - A guest speaks in the pattern of the family whose side their chair is on, even if they married into it. On the last level that pattern isn't shown, and has to be deduced.
+- Crow and Omaha are Iroquois but for cross cousins, and have no “cousin”. In Crow, a father's sister's children are “father” and “aunt”, and a mother's brother's are a man's “son” and “daughter”, and a woman's “nephew” and “niece”. In Omaha, a mother's brother's children are “uncle” and “mother”, and a father's sister's are a woman's “son” and “daughter”, and a man's “nephew” and “niece”. These words don't pass to spouses.
 - A guest can't be seated or pencilled in on a chair of the other sex, or on the other family's side if their family is known.
 - No deduction needs more than three remarks at once, and every guest is mentioned in at least one.
 - A remark gets ✓ or ✗ once both of its guests are seated. Nothing else tells a right seat from a wrong one, unless the student asks for a hint.
@@ -31,4 +33,11 @@
 - A solved tree can't be changed. Enter goes to the next level, and the last level repeats.
 - A window that's under 60 by 20, or narrower than the tree, shows a request for more room. Until it has that, keys can only open the help, or leave a puzzle that has no work to lose.
 - In a small window, a long note takes its room from the remarks, and then from the list of guests. The remark that Tab has chosen still shows above its explanation, and Esc puts a hint away.
-- A hint that doesn't fit below the sides' patterns comes in pages, and the bottom row says which page it is and whether there's more. `h` gives the answer only after the nudge's last page. If the window is resized, the hint keeps its page number, or shows its last page if there are now fewer.
+- A hint that doesn't fit below the sides' patterns comes in pages, and the bottom row says which page it is and whether there's more. `h` gives the answer only after the nudge's last page, and then stays on the answer, going around its pages. If the window is resized, the hint keeps its page number, or shows its last page if there are now fewer.
+- `--patterns` takes one name or two, with a comma between them, in upper or lower case. Anything else exits with 2, and lists the six.
+- A choice lasts until the chooser starts a puzzle with another. It leaves each level's guest count and difficulty alone, and any choice gives a puzzle within a few seconds. With no choice, Crow and Omaha never come up, and a seed gives the puzzles that it always has.
+- From level 2 on, each Crow or Omaha family makes a remark about a cross cousin, and on levels 4 and 5 at least two. The toast gives one of those away.
+- A level's title and introduction fit the patterns that are spoken. For a Crow or Omaha family on its own, they teach its rule.
+- The bottom row names the choice that's in force. If that leaves too little room for the keys, the arrows and the pencil are the first to go.
+- The chooser opens on the present choice. 1 to 6 pick or unpick, a third pick is refused, and `?` opens the help. Enter starts a fresh puzzle on this level, even if the picks haven't changed or the tree is solved. Esc, there or at Enter's question, goes back to the puzzle and forgets the picks. No other key does anything in the chooser.
+- In a window that's too small, neither `0` nor the chooser's keys do anything. An open chooser waits, with its picks, until there's room again.
