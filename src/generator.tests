@@ -1,3 +1,5 @@
+import codec
+import sha256
 import ./textbook { textbook_term }
 
 fn generated(seed: Int, number: level.Number) -> Puzzle {
@@ -58,4 +60,25 @@ test "each level has its guests, its patterns and its difficulty" {
 test "a seed repeats its puzzle, and another seed doesn't" {
   expect generated(1, 5).party == generated(1, 5).party
   expect generated(1, 5).party != generated(2, 5).party
+}
+
+// Sums up all that the student is told, in the first two puzzles of each of ten seeds.
+fn fingerprint(number: level.Number) -> Text {
+  var told = ""
+  for seed in 0..10 {
+    var rng = random.new(seed)
+    for _ in 0..2 {
+      found = generate(edit rng, level.numbered(number)).party
+      told.add("{found.tree.chairs} {found.guests} {found.remarks}")
+    }
+  }
+
+  codec.hex(sha256.sha256(told)).first_bytes(12)
+}
+
+test "each seed gives the puzzles that it always has" {
+  expect List.filled_by(8, index => fingerprint(index + 1)) == [
+    "5a4514f24061", "4ad36ed18c4e", "1909c0d6ccf2", "d4919f35d1ce",
+    "7c93b5d9b25b", "945f8c9461bb", "38075dbd0ec5", "098c4c2e1124",
+  ]
 }
