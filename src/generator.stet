@@ -34,6 +34,9 @@ const names: [(Str, Str); 21] = [
   ("Zoe", "Zack"),
 ]
 
+// The patterns that two families draw from. Their order is part of what a seed means.
+const climb_patterns: List<Pattern> = [:eskimo, :hawaiian, :iroquois, :sudanese]
+
 // Thirteen chairs side by side is what a terminal of 80 columns can show.
 const max_tree_column = 24
 
@@ -45,7 +48,7 @@ const trades_per_guest = 4
 
 pub fn generate(edit rng: Rng, wanted: Level) -> Puzzle {
   // The patterns are drawn just once, or those that are easiest to make a puzzle of would dominate.
-  patterns = rng.sample(Pattern.all, 2)
+  patterns = rng.sample(climb_patterns, 2)
   loop {
     drawn = random_tree(edit rng, wanted, patterns[0], patterns[1])
     if family.last_column(drawn.chairs) > max_tree_column { continue }

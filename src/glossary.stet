@@ -4,12 +4,33 @@ import ./kinship { Pattern, Role, Sex, Term }
 // Returns none if the pattern has no such term.
 pub fn meaning(pattern: Pattern, term: Term) -> Text? {
   match (pattern, term) {
+    (:crow | :omaha, :word(role, sex)) if cross_cousin_called(pattern, role, sex) is some(cousin) =>
+      with_one_more(try word_meaning(pattern, role, sex), cousin)
     (:sudanese, :description(_)) => "just what it says, and nobody else"
     (:eskimo, :cousin) => "a child of any aunt or uncle"
     (:iroquois, :cousin) => "a child of one's father's sister or mother's brother"
     (_, :word(role, sex)) => word_meaning(pattern, role, sex)
     else => none
   }
+}
+
+// The cross cousin whom a word covers, besides those whom it covers in Iroquois.
+table cross_cousin_called(pattern: Pattern, role: Role, sex: Sex) -> Text? {
+  :crow  | :parent          | :male   => "father's sister's son"
+  :crow  | :aunt_or_uncle   | :female => "father's sister's daughter"
+  :crow  | :child           | _       => "a man's mother's brother's {Role.child.gloss(sex)}"
+  :crow  | :niece_or_nephew | _       => "a woman's mother's brother's {Role.child.gloss(sex)}"
+  :omaha | :parent          | :female => "mother's brother's daughter"
+  :omaha | :aunt_or_uncle   | :male   => "mother's brother's son"
+  :omaha | :child           | _       => "a woman's father's sister's {Role.child.gloss(sex)}"
+  :omaha | :niece_or_nephew | _       => "a man's father's sister's {Role.child.gloss(sex)}"
+  _      | _                | _       => none
+}
+
+// Adds to a list of relatives. The newcomer goes after any aside about spouses, who don't say so.
+fn with_one_more(relatives: Str, newcomer: Str) -> Text {
+  if relatives.ends_with(")") { return "{relatives}, or {newcomer}" }
+  "{relatives.replace(" or ", ", ")} or {newcomer}"
 }
 
 // The names here are for a man. For a woman, `father` holds "mother", and so on.
@@ -31,13 +52,15 @@ fn word_meaning(pattern: Pattern, role: Role, sex: Sex) -> Text? {
     (:hawaiian, :child) => "one's {son}, sibling's {son} or spouse's sibling's {son}"
     (:hawaiian, :aunt_or_uncle | :niece_or_nephew) => none
 
-    (:iroquois, :parent) =>
+    (:iroquois | :crow | :omaha, :parent) =>
       "one's {father}, {father}'s {brother} or {mother}'s {sister}'s {husband}"
-    (:iroquois, :sibling) => "one's {brother}, father's brother's {son} or mother's sister's {son}"
-    (:iroquois, :child) =>
+    (:iroquois | :crow | :omaha, :sibling) =>
+      "one's {brother}, father's brother's {son} or mother's sister's {son}"
+    (:iroquois | :crow | :omaha, :child) =>
       "one's {son}, or the {son} of a man's brother or a woman's sister (their spouses say so too)"
-    (:iroquois, :aunt_or_uncle) => "one's {mother}'s {brother} or {father}'s {sister}'s {husband}"
-    (:iroquois, :niece_or_nephew) =>
+    (:iroquois | :crow | :omaha, :aunt_or_uncle) =>
+      "one's {mother}'s {brother} or {father}'s {sister}'s {husband}"
+    (:iroquois | :crow | :omaha, :niece_or_nephew) =>
       "the {son} of a man's sister or a woman's brother (their spouses say so too)"
 
     (_, :grandparent) => "either parent's {father}"

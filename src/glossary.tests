@@ -31,6 +31,13 @@ test "an entry is turned around for a woman" {
     == "one's father's sister or mother's brother's wife"
 }
 
+test "a Crow or Omaha entry ends with its cross cousin" {
+  expect meaning(:omaha, :word(:parent, :female))
+    == "one's mother, mother's sister, father's brother's wife or mother's brother's daughter"
+  expect meaning(:crow, :word(:child, :male))
+    == "one's son, or the son of a man's brother or a woman's sister (their spouses say so too), or a man's mother's brother's son"
+}
+
 test "a speaker who may be of either family gets both meanings" {
   expect explain([:eskimo, :hawaiian], :cousin)
     == "Eskimo “cousin” means a child of any aunt or uncle. Hawaiian speakers never say “cousin”."

@@ -46,6 +46,16 @@ table summary(pattern: Pattern) -> Text {
       + "a mother's sister is a mother, and their children (parallel cousins) are siblings. A tie "
       + "between a brother and a sister gives aunts, uncles and cousins (cross cousins)."
   :sudanese => "Each kind of relative has a separate term, which is spelled out here in full."
+  :crow     =>
+    "This is Iroquois, but with no word for a cousin. Generations merge because descent follows "
+      + "the mother's line. A father's sister's children are in his line, so like its other men and "
+      + "women they're a father and an aunt. In return, a mother's brother's children are a man's "
+      + "son and daughter, and a woman's nephew and niece."
+  :omaha    =>
+    "This is Crow in a mirror. Generations merge because descent follows the father's line. A "
+      + "mother's brother's children are in her line, so like its other men and women they're an "
+      + "uncle and a mother. In return, a father's sister's children are a woman's son and "
+      + "daughter, and a man's nephew and niece."
 }
 
 pub fn show() {
@@ -83,15 +93,13 @@ pub fn show() {
           + "bride and groom keep their own patterns. Everyone uses their spouse's words for "
           + "the spouse's nieces and nephews. Apart from that, the in-law words only cover a spouse's "
           + "own parents and siblings, and the spouses of one's own children and siblings. Nobody here "
-          + "has a term for anyone more distant, such as a cousin's husband."
+          + "has a term for anyone more distant, such as a cousin's husband. That holds even for a "
+          + "cousin who is called a mother or a nephew: those words don't pass to spouses."
       )
     }),
   )
 
-  ui.label(
-    " ↑↓ PgUp PgDn scroll to the four patterns   Esc back to the wedding",
-    style: palette.key,
-  )
+  ui.label(" ↑↓ PgUp PgDn scroll to the six patterns   Esc go back", style: palette.key)
 }
 
 fn section(title: Str, color: tui.Color = :usual) {

@@ -36,6 +36,8 @@ test "each pattern is described under its own name" {
   expect account_of("Iroquois")
     .contains("a father's brother is a father, a mother's sister is a mother")
   expect account_of("Sudanese").contains("Each kind of relative has a separate term")
+  expect account_of("Crow").contains("merge because descent follows the mother's line")
+  expect account_of("Omaha").contains("merge because descent follows the father's line")
 }
 
 test "the help doesn't have the bride and groom speak as each other's families do" {

@@ -1,4 +1,4 @@
-// The four kinship patterns, and the term that each one has for a relative.
+// The six kinship patterns, and the term that each one has for a relative.
 
 pub table Sex | symbol: Str | noun: Str | possessive: Str {
   female      | "○"         | "woman"   | "her"
@@ -12,8 +12,10 @@ pub fn Sex.opposite(self) -> Sex {
 pub table Pattern | title: Str {
   eskimo          | "Eskimo"
   hawaiian        | "Hawaiian"
-  iroquois        | "Iroquois"
   sudanese        | "Sudanese"
+  iroquois        | "Iroquois"
+  crow            | "Crow"
+  omaha           | "Omaha"
 }
 
 // The way from a speaker to a relative. Each case holds the sexes of the people in between, in
@@ -94,8 +96,10 @@ pub fn Pattern.term(self, speaker: Sex, kin: Kin) -> Term {
   match self {
     :eskimo => lineal_term(kin)
     :hawaiian => generational_term(kin)
-    :iroquois => if is_parallel(speaker, kin) { generational_term(kin) } else { lineal_term(kin) }
     :sudanese => if kin.is_immediate() { lineal_term(kin) } else { :description(kin) }
+    :iroquois => merging_term(speaker, kin)
+    :crow => skewed_term(speaker, kin, line: :female)
+    :omaha => skewed_term(speaker, kin, line: :male)
   }
 }
 
@@ -129,6 +133,26 @@ fn generational_term(kin: Kin) -> Term {
     :cousin => :word(:sibling, kin.sex)
     other => other
   }
+}
+
+// Two brothers, or two sisters, share their children.
+fn merging_term(speaker: Sex, kin: Kin) -> Term {
+  if is_parallel(speaker, kin) { generational_term(kin) } else { lineal_term(kin) }
+}
+
+// Descent goes through the parent whose sex is `line`. That ranks a cross cousin as a sibling's
+// child on that parent's side, and as the other parent's sibling on the other.
+fn skewed_term(speaker: Sex, kin: Kin, line: Sex) -> Term {
+  tie: Tie = match kin.tie {
+    :cousin(parent, sibling) if parent != sibling => if parent == line {
+      :siblings_child(sibling)
+    } else {
+      :parents_sibling(parent)
+    }
+    other => other
+  }
+
+  merging_term(speaker, Kin { ..kin, tie })
 }
 
 // Returns whether the tie passes between two brothers or two sisters.
@@ -171,4 +195,13 @@ pub proof fn terms_are_returned(pattern: Pattern, speaker: Sex, kin: Kin) {
   claim (said is :word(:aunt_or_uncle, _)) == (answer is :word(:niece_or_nephew, _))
   claim (said is :word(:sibling, _)) == (answer is :word(:sibling, _))
   claim (said is :cousin) == (answer is :cousin)
+}
+
+// Crow and Omaha are Iroquois, except where it says "cousin", which they never do.
+pub proof fn only_cross_cousins_are_skewed(pattern: Pattern, speaker: Sex, kin: Kin) {
+  require pattern is :crow | :omaha
+
+  spec iroquois = Pattern.iroquois.term(speaker, kin)
+  claim iroquois is :cousin or pattern.term(speaker, kin) == iroquois
+  claim pattern.term(speaker, kin) is not :cousin
 }

@@ -1,6 +1,7 @@
 // The textbook chart: a relative, and then the Eskimo, Hawaiian, Iroquois and Sudanese terms.
 fn chart(speaker: Sex, tie: Tie, sex: Sex) -> Text {
-  Pattern.all.map(pattern => pattern.term(speaker, Kin { tie, sex }).gloss()).join(", ")
+  patterns: List<Pattern> = [:eskimo, :hawaiian, :iroquois, :sudanese]
+  patterns.map(pattern => pattern.term(speaker, Kin { tie, sex }).gloss()).join(", ")
 }
 
 test "parents and their siblings" {
@@ -43,4 +44,19 @@ test "relatives by marriage" {
     == "uncle, father, uncle, father's sister's husband"
   expect chart(:male, :spouses_sibling(:female), :male)
     == "brother-in-law, brother-in-law, brother-in-law, wife's brother"
+}
+
+// What a man and then a woman call a cousin in Crow, and then the same in Omaha.
+fn skewed_chart(parent: Sex, sibling: Sex, sex: Sex) -> Text {
+  kin = Kin { tie: :cousin(parent, sibling), sex }
+  [Pattern.crow, Pattern.omaha]
+    .map(pattern => "{pattern.term(:male, kin).gloss()}/{pattern.term(:female, kin).gloss()}")
+    .join(", ")
+}
+
+test "Crow and Omaha cross cousins" {
+  expect skewed_chart(:male, :female, :male) == "father/father, nephew/son"
+  expect skewed_chart(:male, :female, :female) == "aunt/aunt, niece/daughter"
+  expect skewed_chart(:female, :male, :male) == "son/nephew, uncle/uncle"
+  expect skewed_chart(:female, :male, :female) == "daughter/niece, mother/mother"
 }

@@ -18,5 +18,7 @@ pub table color_of(pattern: Pattern?) -> Color {
   some(:hawaiian) => :green
   some(:iroquois) => :magenta
   some(:sudanese) => :numbered(208)
+  some(:crow)     => :numbered(69)
+  some(:omaha)    => :numbered(218)
   none            => :usual
 }

@@ -52,6 +52,9 @@ pub fn read_meaning(term: Str, meaning: Str) -> List<Text> {
 }
 
 fn paths_in(text: Str) -> List<Text> {
+  // An aside only covers what comes before it.
+  if text.cut_text("), or ") is (first, some(rest)) { return paths_in("{first})") + paths_in(rest) }
+
   if text.strip_suffix(" (their spouses say so too)") is some(rest) {
     own = paths_in(rest)
     return own

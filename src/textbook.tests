@@ -1,4 +1,4 @@
-// A second account of the four patterns, which the tests compare the program with. It walks the
+// A second account of the six patterns, which the tests compare the program with. It walks the
 // tree by itself, and uses anthropologists' notation, in which FZS is a father's sister's son.
 import ./kinship { Pattern, Sex }
 import ./tree { Chair, Tree }
@@ -67,6 +67,25 @@ const iroquois_words: List<(Text, Text)> = [
   ("niece", "mZD wBD HZD WBD"),
 ]
 
+// These two take the place of the Iroquois "cousin".
+const crow_words: List<(Text, Text)> = [
+  ("father", "FZS"),
+  ("aunt", "FZD"),
+  ("son", "mMBS"),
+  ("nephew", "wMBS"),
+  ("daughter", "mMBD"),
+  ("niece", "wMBD"),
+]
+
+const omaha_words: List<(Text, Text)> = [
+  ("nephew", "mFZS"),
+  ("son", "wFZS"),
+  ("niece", "mFZD"),
+  ("daughter", "wFZD"),
+  ("uncle", "MBS"),
+  ("mother", "MBD"),
+]
+
 pub fn textbook_term(tree: Tree, from: Size, to: Size) -> Text? {
   speaker = tree.chairs[from]
   term_for_path(speaker.pattern, speaker.sex, try shortest_path(tree.chairs, from, to))
@@ -85,6 +104,8 @@ pub fn term_for_path(pattern: Pattern, speaker: Sex, path: Str) -> Text? {
     :eskimo | :sudanese => eskimo_words
     :hawaiian => hawaiian_words
     :iroquois => iroquois_words
+    :crow => crow_words + iroquois_words
+    :omaha => omaha_words + iroquois_words
   }
 
   for (word, paths) in words + shared_words {

@@ -134,7 +134,7 @@ test "the help opens on the caution, scrolls to the chart, and takes no moves" {
   expect screen_after("?")
     .contains("These patterns are textbook simplifications of how real people speak.")
   var played = sample_game(), session = ui.Session.new((80, 24)), seen = ""
-  for key in ["?", "b", page_down, page_down, page_down] {
+  for key in ["?", "b", page_down, page_down, page_down, page_down] {
     session.send_keys(key)
     seen += session
       .render((edit provider) => with ui.View = edit provider { show(edit played) })
