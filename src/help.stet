@@ -1,7 +1,7 @@
 // The help screen.
 import extra/term_ui as ui
 import extra/tui { Run, Style }
-import ./kinship { Kin, Pattern }
+import ./kinship { Kin, Pattern, Sex }
 import ./palette
 
 const key_guide: List<(Text, Text)> = [
@@ -28,9 +28,17 @@ const charted: List<Kin> = [
   Kin { tie: :cousin(:male, :male), sex: :male },
   Kin { tie: :cousin(:female, :female), sex: :male },
   Kin { tie: :cousin(:male, :female), sex: :male },
+  Kin { tie: :cousin(:male, :female), sex: :female },
   Kin { tie: :cousin(:female, :male), sex: :male },
+  Kin { tie: :cousin(:female, :male), sex: :female },
   Kin { tie: :siblings_child(:female), sex: :male },
   Kin { tie: :siblings_child(:male), sex: :male },
+]
+
+// All six won't fit side by side in 60 columns.
+const chart_columns: List<List<Pattern>> = [
+  [:sudanese, :eskimo, :hawaiian, :iroquois],
+  [:sudanese, :crow, :omaha],
 ]
 
 table summary(pattern: Pattern) -> Text {
@@ -86,7 +94,9 @@ pub fn show() {
       }
 
       section("What a woman calls her relatives")
-      chart()
+      charts(:female)
+      section("Where a man's words differ")
+      charts(:male)
       section("How far the terms reach")
       ui.text(
         "Someone who marries into a family speaks as it does, though when both families come, the "
@@ -107,24 +117,33 @@ fn section(title: Str, color: tui.Color = :usual) {
   ui.label(title, style: Style { color, bold: true })
 }
 
-// The Sudanese term is first, since it says who the relative is.
-fn chart() {
-  patterns: List<Pattern> = [:sudanese, :eskimo, :hawaiian, :iroquois]
-  ui.styled_text(
-    patterns.map(pattern => chart_cell(pattern, pattern.title.upper_ascii())),
-    wraps: false,
-  )
-  for kin in charted {
-    ui.styled_text(
-      patterns.map(pattern => chart_cell(pattern, pattern.term(:female, kin).gloss())),
-      wraps: false,
-    )
+// Charts the patterns, a few at a time. The Sudanese term is first, since it says who the relative
+// is. A man's charts leave out the rows that are the same as a woman's.
+fn charts(speaker: Sex) {
+  for index, patterns in chart_columns {
+    if index > 0 { ui.label("") }
+    chart_row(patterns, pattern => pattern.title.upper_ascii())
+    for kin in charted {
+      differs = patterns.any(pattern => pattern.term(:male, kin) != pattern.term(:female, kin))
+      if speaker is :female or differs {
+        chart_row(patterns, pattern => pattern.term(speaker, kin).gloss())
+      }
+    }
   }
 }
 
-fn chart_cell(pattern: Pattern, text: Str) -> Run {
-  Run {
-    text: text.pad_end(if pattern is :sudanese { 25 } else { 10 }),
+fn chart_row(patterns: [Pattern], cell: fn(Pattern) -> Text) {
+  runs = patterns.map(pattern => Run {
+    text: cell(pattern).pad_end(column_width(pattern)),
     style: Style { color: palette.color_of(pattern) },
-  }
+  })
+
+  ui.styled_text(runs, wraps: false)
+}
+
+// A column has a gap of two after its longest term, unless it's the last.
+table column_width(pattern: Pattern) -> Size {
+  :sudanese                      => 29
+  :hawaiian or :crow             => 10
+  :eskimo or :iroquois or :omaha => 8
 }

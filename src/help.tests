@@ -3,8 +3,8 @@ import ./read_screen { pattern_named }
 import ./textbook { term_for_path }
 
 // The whole help, from a window that's tall enough for it.
-fn help_lines() -> List<Text> {
-  var session = ui.Session.new((80, 120))
+fn help_lines(columns: Int = 80) -> List<Text> {
+  var session = ui.Session.new((columns, 200))
   text = session.render((edit provider) => with ui.View = edit provider { show() }).text()
   text.lines().map(line => "{line.replace("│", "").trim()}")
 }
@@ -16,15 +16,34 @@ fn lines_below(heading: Str) -> List<Text> {
   copy below[..below.find_where(line => line.is_empty()) else below.size]
 }
 
-test "the chart has the textbook's term for each relative, under the right pattern" {
-  lines = lines_below("What a woman calls her relatives")
-  patterns = lines[0].words().map(title => pattern_named(title))
-  expect patterns.size == 4 and lines.size == 13
-  for line in lines[1..] {
-    terms = line.split_text("  ").filter(cell => not cell.is_blank()).map(cell => cell.trim())
-    [_, marked] = read_meaning("", terms[0]) else panic("{terms[0]} isn't one relative")
-    expect terms.map(term => some("{term}"))
-      == patterns.map(pattern => term_for_path(pattern, :female, marked[1..]))
+// Reads the two charts below a heading. Returns each term, by its pattern and its relative's path.
+fn read_charts(heading: Str) -> Map<(Pattern, Text), Text> {
+  lines = help_lines(columns: 60)
+  below = lines[(lines.find(heading) else panic("no {heading}")) + 1..]
+  var terms = Map<(Pattern, Text), Text>()
+  for chart in below.split_where(line => line.is_empty()).first_items(2) {
+    patterns = chart[0].words().map(title => pattern_named(title))
+    for line in chart[1..] {
+      cells = line.split_text("  ").filter(cell => not cell.is_blank()).map(cell => cell.trim())
+      expect cells.size == patterns.size
+      [_, marked] = read_meaning("", cells[0]) else panic("{cells[0]} isn't one relative")
+      for column, pattern in patterns { terms[(pattern, marked[1..])] = cells[column] }
+    }
+  }
+
+  terms
+}
+
+test "at 60 columns, the charts have the textbook's term in all six patterns, for either sex" {
+  womans = read_charts("What a woman calls her relatives")
+  mans = read_charts("Where a man's words differ")
+  expect womans.size == 6 * 14 and mans.all((key, _) => womans.has(key))
+  for path in "FB MB MZ FZ FBW MBW FBS MZS FZS FZD MBS MBD ZS BS".words() {
+    for pattern in Pattern.all {
+      key: (Pattern, Text) = (pattern, path)
+      expect womans.get(key) == term_for_path(pattern, :female, path)
+      expect (mans.get(key) else womans.get(key)) == term_for_path(pattern, :male, path)
+    }
   }
 }
 

@@ -141,8 +141,22 @@ test "the help opens on the caution, scrolls to the chart, and takes no moves" {
       .text()
   }
 
-  expect seen.contains("father's brother         uncle     father    father")
+  expect seen.contains("father's brother             uncle   father    father")
   expect screen_after("?b?") == screen_after("") and screen_after("?q") == screen_after("")
+}
+
+test "in the smallest window, the help scrolls to its end with nothing cut off" {
+  var played = sample_game(), session = ui.Session.new((60, 20)), seen = ""
+  for key in ["?"] + List.filled(12, page_down) {
+    session.send_keys(key)
+    seen += session
+      .render((edit provider) => with ui.View = edit provider { show(edit played) })
+      .text()
+  }
+
+  expect seen.contains("sister's son                 nephew  son       nephew")
+  expect seen.contains("father's sister's daughter   aunt      daughter")
+  expect seen.contains("pass to spouses.") and not seen.contains("…")
 }
 
 test "the row of keys fits in 80 columns" { expect screen_after("").contains("h hint  q quit") }
