@@ -1,5 +1,6 @@
 // Makes fresh puzzles. It only proposes them, and `Puzzle.of` decides whether one is sound.
 import random { Rng }
+import ./choice { Choice }
 import ./deduction
 import ./family { Family }
 import ./kinship { Pattern, Sex }
@@ -34,7 +35,8 @@ const names: [(Str, Str); 21] = [
   ("Zoe", "Zack"),
 ]
 
-// The patterns that two families draw from. Their order is part of what a seed means.
+// The patterns that two families draw from if none is chosen. Their order is part of what a seed
+// means.
 const climb_patterns: List<Pattern> = [:eskimo, :hawaiian, :iroquois, :sudanese]
 
 // Thirteen chairs side by side is what a terminal of 80 columns can show.
@@ -46,28 +48,46 @@ const max_remarks_per_guest = 4
 // More trades make a better puzzle, and a longer wait for it.
 const trades_per_guest = 4
 
-pub fn generate(edit rng: Rng, wanted: Level) -> Puzzle {
+// This outweighs what a trade could gain by giving up a remark that the level needs.
+const missing_remark_penalty = 100
+
+pub fn generate(edit rng: Rng, wanted: Level, chosen: Choice = choice.usual_climb) -> Puzzle {
   // The patterns are drawn just once, or those that are easiest to make a puzzle of would dominate.
-  patterns = rng.sample(climb_patterns, 2)
+  (first, second) = patterns_for(edit rng, wanted, chosen)
   loop {
-    drawn = random_tree(edit rng, wanted, patterns[0], patterns[1])
+    drawn = random_tree(edit rng, wanted, first, second)
     if family.last_column(drawn.chairs) > max_tree_column { continue }
     found = propose(edit rng, wanted, drawn) else continue
     if is_worth_playing(found, wanted) { return found }
   }
 }
 
-fn random_tree(edit rng: Rng, wanted: Level, brides: Pattern, grooms: Pattern) -> Tree {
-  if wanted.hosts is :one_family(pattern, reach) {
+// Returns the bride's family's pattern and the groom's. A family on its own speaks the first.
+fn patterns_for(edit rng: Rng, wanted: Level, chosen: Choice) -> (Pattern, Pattern) {
+  match chosen.picks {
+    [first, second] => (first, second)
+    [first] => {
+      others = Pattern.all.filter(pattern => pattern != first)
+      (first, others[rng.below(others.size)])
+    }
+    else => {
+      drawn = rng.sample(climb_patterns, 2)
+      (if wanted.hosts is :one_family(usual, _) { usual } else { drawn[0] }, drawn[1])
+    }
+  }
+}
+
+fn random_tree(edit rng: Rng, wanted: Level, first: Pattern, second: Pattern) -> Tree {
+  if wanted.hosts is :one_family(_, reach) {
     newlywed = Sex.all[rng.below(2)]
     return family.one_family_tree(
-      Family.random(edit rng, newlywed, pattern, reach, wanted.guest_count - 4)
+      Family.random(edit rng, newlywed, first, reach, wanted.guest_count - 4)
     )
   }
 
   relative_count = wanted.guest_count / 2 - 3
-  left = Family.random(edit rng, :female, brides, :one_wing, relative_count)
-  right = Family.random(edit rng, :male, grooms, :one_wing, relative_count)
+  left = Family.random(edit rng, :female, first, :one_wing, relative_count)
+  right = Family.random(edit rng, :male, second, :one_wing, relative_count)
   family.two_family_tree(left, right)
 }
 
@@ -86,6 +106,7 @@ fn propose(edit rng: Rng, wanted: Level, take drawn: Tree) -> Puzzle? {
 
   var draft = Party { tree: drawn, guests, remarks: [] }
   pool = true_remarks(edit rng, draft.tree, seating)
+  if missing_skewed_remarks(draft.tree, seating, pool, wanted) > 0 { return none }
   if not add_enough_remarks(edit draft, pool, wanted.max_steps) { return none }
   drop_spare_remarks(edit draft, wanted.max_steps)
   improve(edit rng, edit draft, seating, pool, wanted)
@@ -99,7 +120,9 @@ fn true_remarks(edit rng: Rng, drawn: Tree, seating: [ChairId]) -> List<Remark> 
   for speaker, from in seating {
     for subject, to in seating {
       term = drawn.term(from, to) else continue
-      spread = if is_misleading(drawn, from, to) {
+      spread = if drawn.is_skewed(from, to) {
+        50
+      } else if is_misleading(drawn, from, to) {
         200
       } else if is_collateral(drawn, from, to) {
         400
@@ -123,8 +146,9 @@ fn is_collateral(drawn: Tree, from: ChairId, to: ChairId) -> Bool {
 
 // Returns whether the term would fool an English speaker, as "father" for an uncle does.
 fn is_misleading(drawn: Tree, from: ChairId, to: ChairId) -> Bool {
-  drawn.term(from, to) is some(:word(:parent | :sibling | :child, _))
-    and is_collateral(drawn, from, to)
+  drawn.is_skewed(from, to)
+    or (drawn.term(from, to) is some(:word(:parent | :sibling | :child, _))
+      and is_collateral(drawn, from, to))
 }
 
 // Adds remarks until everyone can be seated and is mentioned. Returns false if that fails.
@@ -158,21 +182,21 @@ fn drop_spare_remarks(edit draft: Party, steps: Size) {
 // A first draft mostly unravels one easy remark at a time. This trades a few remarks for others,
 // again and again, and keeps each trade that doesn't make the puzzle duller.
 fn improve(edit rng: Rng, edit draft: Party, seating: [ChairId], pool: [Remark], wanted: Level) {
-  var best = interest(draft, seating, wanted.max_steps)
+  var best = interest(draft, seating, wanted)
   for _ in 0..trades_per_guest * seating.size {
     kept = copy draft.remarks
     rng.shuffle(edit draft.remarks)
     draft.remarks = rng.sample(pool, 2).filter(remark => not kept.has(remark)) + draft.remarks
     drop_spare_remarks(edit draft, wanted.max_steps)
-    score = interest(draft, seating, wanted.max_steps)
+    score = interest(draft, seating, wanted)
     if score >= best { best = score } else { draft.remarks = kept }
   }
 }
 
 // Scores the long deductions that a puzzle calls for, and the remarks that show off its patterns.
-fn interest(draft: Party, seating: [ChairId], steps: Size) -> Int {
+fn interest(draft: Party, seating: [ChairId], wanted: Level) -> Int {
   var score = 0, seats = draft.nobody_seated()
-  while deduction.next_seat(draft, seats, steps) is some(found) {
+  while deduction.next_seat(draft, seats, wanted.max_steps) is some(found) {
     score += found.steps.size.pow(2)
     seats[found.guest] = found.chairs[0]
   }
@@ -184,6 +208,7 @@ fn interest(draft: Party, seating: [ChairId], steps: Size) -> Int {
   }
 
   score
+    - missing_remark_penalty * missing_skewed_remarks(draft.tree, seating, draft.remarks, wanted)
 }
 
 fn mentions(draft: Party, guest: GuestId) -> Int {
@@ -196,6 +221,7 @@ fn is_worth_playing(found: Puzzle, wanted: Level) -> Bool {
   if wanted.hosts is :one_family(_, :household) { return true }
 
   drawn = found.party.tree
+  if missing_skewed_remarks(drawn, found.solution, found.party.remarks, wanted) > 0 { return false }
   pairs = found.party.remarks.map(
     remark => (found.solution[remark.speaker], found.solution[remark.subject])
   )
@@ -204,5 +230,22 @@ fn is_worth_playing(found: Puzzle, wanted: Level) -> Bool {
     spoken.count(((from, to)) => is_collateral(drawn, from, to)) >= 2
       and (pattern is :eskimo | :sudanese
         or spoken.count(((from, to)) => is_misleading(drawn, from, to)) >= 2)
+  })
+}
+
+// How many more remarks about cross cousins the level needs from its Crow and Omaha families.
+fn missing_skewed_remarks(
+  drawn: Tree,
+  seating: [ChairId],
+  remarks: [Remark],
+  wanted: Level,
+) -> Int {
+  drawn.patterns().filter(pattern => pattern.is_skewed()).sum(pattern => {
+    made = remarks.count(remark => {
+      (from, to) = (seating[remark.speaker], seating[remark.subject])
+      drawn.chairs[from].pattern == pattern and drawn.is_skewed(from, to)
+    })
+
+    max(level.min_skewed_remarks(wanted) - made, 0)
   })
 }

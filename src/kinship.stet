@@ -105,6 +105,12 @@ pub fn Pattern.term(self, speaker: Sex, kin: Kin) -> Term {
 
 pub fn Kin.is_immediate(self) -> Bool { @tie is :parent | :child | :sibling | :spouse }
 
+// A father's sister's child, or a mother's brother's.
+pub fn Kin.is_cross_cousin(self) -> Bool { @tie is :cousin(parent, sibling) and parent != sibling }
+
+// Crow and Omaha move cross cousins up or down a generation.
+pub fn Pattern.is_skewed(self) -> Bool { self is :crow | :omaha }
+
 // The word that English has.
 fn lineal_term(kin: Kin) -> Term {
   role: Role = match kin.tie {

@@ -2,6 +2,7 @@
 import ./family { Reach }
 import ./kinship { Pattern }
 
+// The student's choice of patterns overrides the ones here.
 pub type Hosts =
   | one_family(Pattern, Reach)
   | two_families      // Their patterns are drawn at random, and differ.
@@ -25,6 +26,13 @@ pub type Number = Int where 1 <= it <= 8
 pub fn numbered(number: Number) -> Level { Level.all[number - 1] }
 
 pub fn Level.number(self) -> Number { Int(self) + 1 }
+
+// The least number of remarks that each Crow or Omaha family makes about a cross cousin.
+pub table min_skewed_remarks(level: Level) -> Size {
+  :household             => 0
+  :sudanese or :iroquois => 2
+  _                      => 1
+}
 
 // The last level repeats, with fresh puzzles.
 pub fn Level.next(self) -> Level { Level.all.get(Int(self) + 1) else self }

@@ -1,5 +1,6 @@
 // A small party that's worked out by hand, and ways to play it, for the tests of several modules.
 import random
+import ./choice { Choice }
 import ./family { Family, one_family_tree }
 import ./game { Game }
 import ./kinship { Kin, Pattern }
@@ -42,6 +43,12 @@ pub fn sample_puzzle() -> Puzzle {
 }
 
 pub fn sample_game() -> Game { Game.playing(sample_puzzle(), :iroquois, random.new(1)) }
+
+pub fn choice_of(picks: [Pattern]) -> Choice {
+  var chosen = choice.usual_climb
+  for pattern in picks { expect chosen.toggle(pattern) }
+  chosen
+}
 
 pub fn go_to(edit played: Game, chair: Size) {
   while played.cursor != chair { played.act(:move(:right)) }

@@ -40,6 +40,11 @@ pub fn Tree.term(self, from: ChairId, to: ChairId) -> Term? {
 
 pub fn Tree.kin(self, from: ChairId, to: ChairId) -> Kin? { find_kin(@chairs, from, to) }
 
+// Returns whether a Crow or Omaha speaker would be speaking of a cross cousin.
+pub fn Tree.is_skewed(self, from: ChairId, to: ChairId) -> Bool {
+  @chairs[from].pattern.is_skewed() and @kin(from, to) is some(kin) and kin.is_cross_cousin()
+}
+
 pub fn Tree.patterns(self) -> List<Pattern> { Set.of(@chairs.map(chair => chair.pattern)).keys() }
 
 pub fn Tree.chairs_where(self, is_wanted: fn(ChairId) -> Bool) -> List<ChairId> {
