@@ -3,17 +3,18 @@ import ./family
 import ./game { Change, Game, Message }
 import ./glossary
 import ./hint_text
+import ./introduction
 import ./kinship { Sex }
-import ./level { Level }
 import ./light { Light }
 import ./party { GuestId, Party, Remark }
+import ./puzzle { Puzzle }
 import ./tree { ChairId, Tree }
 import ./phrases { Note }
 
 pub fn note(played: Game, message: Message) -> Note {
   told = played.puzzle.party
   match message {
-    :welcome => Note { heading: played.level.title, body: introduction(played.level) }
+    :welcome => introduction.note(played.level, told.tree.chairs[0].pattern)
     :usual if played.light is some(shining) => about_light(told.tree, shining)
     :usual => Note {
       heading: chair_heading(played),
@@ -47,29 +48,6 @@ pub fn note(played: Game, message: Message) -> Note {
     }
     :solved => Note { heading: "♥ Everyone is seated! ♥", body: toast(played) }
   }
-}
-
-table introduction(level: Level) -> Text {
-  :household => "Dinner is served, and the place cards are lost! Work out from the remarks who "
-    + "sits where. Move with the arrows, and type a guest's initial to seat them. ○ "
-    + "is a woman, △ is a man, and ═ is a marriage. This family speaks as English "
-    + "does, which textbooks call the Eskimo pattern."
-  :cousins   => "A bigger family, with the same familiar words. “Uncle” and “cousin” don't say "
-    + "which side of the family. Type an initial with Shift to pencil in a guess."
-  :hawaiian  => "In the Hawaiian pattern, only generation and sex count. Every uncle is a "
-    + "“father”, and every cousin is a “brother” or a “sister”. Choose a remark with "
-    + "Tab, and press Space to light up who its term could mean from your chair."
-  :sudanese  => "The Sudanese pattern has a separate term for each kind of relative. The "
-    + "remarks are exact, so the guests think that a few should be plenty."
-  :iroquois  => "In the Iroquois pattern, a father's brother is a “father” and a mother's "
-    + "sister a “mother”. Their spouses are parents too, and their children are "
-    + "siblings. The rest are aunts, uncles and cousins."
-  :in_laws   => "Two families, and two ways to reckon kin. Each guest sits with their own "
-    + "family, and speaks in its pattern."
-  :crowd     => "Both families have come in force. You may need three remarks at once to place "
-    + "a guest, so keep your pencil sharp."
-  :mingling  => "The guests have mingled, and won't say whose side they're on. Each speaks in "
-    + "the pattern of the family that they belong with."
 }
 
 // Says whose chair the cursor is on, and lists its guesses, since a small chair may not show all.
@@ -150,20 +128,28 @@ fn why_unsuitable(told: Party, id: GuestId, chair_id: ChairId) -> Text {
   }
 }
 
-// Gives away a relative who wasn't what they were called, if the puzzle had one.
 fn toast(played: Game) -> Text {
-  (told, solution) = (played.puzzle.party, played.puzzle.solution)
   onward = if played.level.next() == played.level { "another wedding" } else { "the next level" }
-  invitation = "Raise a glass, and press Enter for {onward}."
-  for remark in told.remarks {
+  "{revelation(played.puzzle)} Raise a glass, and press Enter for {onward}."
+}
+
+// Gives away a relative who wasn't what they were called, if the puzzle had one. A Crow or Omaha
+// cross cousin comes first.
+fn revelation(solved: Puzzle) -> Text {
+  (told, solution) = (solved.party, solved.solution)
+  skewed = told.remarks.filter(
+    remark => told.tree.is_skewed(solution[remark.speaker], solution[remark.subject])
+  )
+  for remark in skewed + told.remarks {
     kin = told.tree.kin(solution[remark.speaker], solution[remark.subject])
       else panic("a remark is about kin")
-    if remark.term is :word(:parent | :sibling | :child, _) and not kin.is_immediate() {
+    is_merged = remark.term is :word(:parent | :sibling | :child, _) and not kin.is_immediate()
+    if is_merged or skewed.has(remark) {
       (speaker, subject) = (told.guests[remark.speaker], told.guests[remark.subject])
       return "So {subject.name}, whom {speaker.name} calls “{remark.term.gloss()}”, "
-        + "is {speaker.sex.possessive} {kin.describe()}. {invitation}"
+        + "is {speaker.sex.possessive} {kin.describe()}."
     }
   }
 
-  "Every remark rings true. {invitation}"
+  "Every remark rings true."
 }

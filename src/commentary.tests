@@ -1,4 +1,6 @@
 import random
+import ./kinship { Pattern }
+import ./level { Level }
 import ./phrases
 import ./read_hint { true_tie }
 import ./read_meaning { expect_explained, read_meaning, sentences }
@@ -115,22 +117,42 @@ test "a level's introduction names the pattern that its family speaks" {
   expect read_note(grid).body.contains("{read_chart(grid).chairs[0].pattern.title} pattern")
 }
 
-test "the toast is true" {
-  var played = fresh_game(each(0..4), each(Level.hawaiian, Level.iroquois))
+// Wins, and returns the speaker's pattern and the true path, for the remark that the toast is
+// about.
+fn given_away(take played: Game) -> (Pattern, Text) {
   reader = study(edit played)
   solution = reader.seatings()[0]
   for guest, chair in solution { _ = reader.seat(edit played, guest, chair) }
   body = read_note(press(edit played, "")).body
-  expect reader.clues.any(clue => {
+  for clue in reader.clues {
     (speaker, subject) = (reader.guests[clue.speaker], reader.guests[clue.subject])
     path = shortest_path(reader.chairs, solution[clue.speaker], solution[clue.subject])
       else panic("a remark is about kin")
     whose = if speaker.sex is :female { "her" } else { "his" }
-    path.size > 1
-      and body.starts_with(
-        "So {subject.name}, whom {speaker.name} calls “{clue.term}”, is {whose} {spell_out(path)}."
-      )
-  })
+    if body.starts_with(
+      "So {subject.name}, whom {speaker.name} calls “{clue.term}”, is {whose} {spell_out(path)}."
+    ) {
+      return (reader.chairs[solution[clue.speaker]].pattern, path)
+    }
+  }
+
+  panic("“{body}” isn't true of any remark")
+}
+
+test "the toast is true" {
+  expect given_away(fresh_game(each(0..4), each(Level.hawaiian, Level.iroquois))).1.size > 1
+}
+
+test "from level 2 on, the toast gives away a Crow or Omaha cross cousin" {
+  (pattern, wanted) = (each(Pattern.crow, Pattern.omaha), each(Level.all[1..]))
+  is_grooms = each(false, true) and wanted.number() >= 6
+  played = fresh_game(
+    each(0..2),
+    wanted,
+    if is_grooms { [:iroquois, pattern] } else { [pattern, :hawaiian] },
+  )
+  (spoken, path) = given_away(played)
+  expect spoken == pattern and path is "FZS" | "FZD" | "MBS" | "MBD"
 }
 
 test "a nephew's wife isn't a Hawaiian daughter, and the explanation doesn't say that she is" {

@@ -1,6 +1,7 @@
 // The state of play, and what the student can do to it. This module knows nothing about the screen.
 import random { Rng }
 import ./board { Board, Guess, a_wrong_seating_shows }
+import ./choice { Choice }
 import ./generator
 import ./hint { Hint }
 import ./level { Level }
@@ -56,6 +57,7 @@ pub type Message =
 pub type Game {
   rng: Rng,
   pub readonly level: Level,
+  pub readonly choice: Choice,
   pub readonly puzzle: Puzzle,
   pub readonly board: Board,
   history: List<Revision> = [],  // What can be undone, with the next one last.
@@ -89,14 +91,14 @@ pub type Game {
   // When the game says that a remark is marked ✗, one is.
   claim if @message is :misseated { @board.has_false_remark(@puzzle.party) }
 
-pub fn Game.new(take rng: Rng, level: Level) -> Game {
-  fresh = generator.generate(edit rng, level)
-  Game.playing(fresh, level, rng)
+pub fn Game.new(take rng: Rng, level: Level, take chosen: Choice = choice.usual_climb) -> Game {
+  fresh = generator.generate(edit rng, level, chosen)
+  Game { rng, level, choice: chosen, board: Board.new(fresh.party), puzzle: fresh }
 }
 
 // `rng` makes the puzzles that come after this one.
 pub fn Game.playing(take puzzle: Puzzle, level: Level, take rng: Rng) -> Game {
-  Game { rng, level, board: Board.new(puzzle.party), puzzle }
+  Game { rng, level, choice: choice.usual_climb, board: Board.new(puzzle.party), puzzle }
 }
 
 pub fn Game.is_solved(self) -> Bool { @board.solves(@puzzle) }
@@ -356,6 +358,6 @@ pub fn Game.has_work_to_lose(self) -> Bool {
 fn Game.leave(edit self, departure: Departure) {
   match departure {
     :quit => @has_quit = true
-    :start(chosen) => self = Game.new(@rng, chosen)
+    :start(wanted) => self = Game.new(@rng, wanted, @choice)
   }
 }

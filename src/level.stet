@@ -9,16 +9,15 @@ pub type Hosts =
   | mingled_families  // The same, but the guests don't say which family they came with.
 
 // A puzzle's hardest deduction combines from `min_steps` to `max_steps` remarks.
-pub table Level | title: Str | hosts: Hosts | guest_count: Size | min_steps: Size
-    | max_steps: Size {
-  household | "One household"          | :one_family(:eskimo, :household)    | 5  | 1 | 1
-  cousins   | "The cousins arrive"     | :one_family(:eskimo, :both_wings)   | 7  | 1 | 1
-  hawaiian  | "So many fathers"        | :one_family(:hawaiian, :both_wings) | 8  | 1 | 2
-  sudanese  | "A word for everyone"    | :one_family(:sudanese, :both_wings) | 10 | 2 | 2
-  iroquois  | "Parallel and cross"     | :one_family(:iroquois, :both_wings) | 12 | 2 | 2
-  in_laws   | "Meet the in-laws"       | :two_families                       | 14 | 2 | 2
-  crowd     | "Both sides turn out"    | :two_families                       | 18 | 2 | 3
-  mingling  | "Whose side are you on?" | :mingled_families                   | 20 | 2 | 3
+pub table Level | hosts: Hosts                        | guest_count: Size | min_steps: Size | max_steps: Size {
+  household     | :one_family(:eskimo, :household)    | 5                 | 1               | 1
+  cousins       | :one_family(:eskimo, :both_wings)   | 7                 | 1               | 1
+  hawaiian      | :one_family(:hawaiian, :both_wings) | 8                 | 1               | 2
+  sudanese      | :one_family(:sudanese, :both_wings) | 10                | 2               | 2
+  iroquois      | :one_family(:iroquois, :both_wings) | 12                | 2               | 2
+  in_laws       | :two_families                       | 14                | 2               | 2
+  crowd         | :two_families                       | 18                | 2               | 3
+  mingling      | :mingled_families                   | 20                | 2               | 3
 }
 
 pub type Number = Int where 1 <= it <= 8

@@ -7,6 +7,7 @@ import ./read_screen {
   SeenGuest, hidden_remark_count, press, read_chart, read_guests, read_remarks,
 }
 import ./read_tree { Grid }
+import ./samples { choice_of }
 import ./textbook { textbook_terms }
 import ./tree { Chair }
 
@@ -20,7 +21,9 @@ pub data Student {
   clues: List<Clue> = [],
 }
 
-pub fn fresh_game(seed: Int, level: Level) -> Game { Game.new(random.new(seed), level) }
+pub fn fresh_game(seed: Int, level: Level, picks: [Pattern] = []) -> Game {
+  Game.new(random.new(seed), level, choice_of(picks))
+}
 
 // Reads the tree and the guests, and goes once around the remarks with Tab.
 pub fn study(edit played: Game, size: (Int, Int) = (80, 24)) -> Student {
