@@ -41,3 +41,20 @@ test "a level that doesn't exist is refused" {
   Env.arguments = ["--level", "9"]
   expect main() == 2
 }
+
+test "--patterns starts the game in the patterns that it names" {
+  run_as_written()
+  Env.arguments = ["--patterns", "OMAHA,hawaiian", "--level", "6"]
+  Stdin.after(1s, "q")
+  expect main() == 0
+  expect Stdout.out.contains("bride's side: Omaha")
+    and Stdout.out.contains("groom's side: Hawaiian")
+}
+
+test "a bad list of patterns is refused before the game starts, with the six names" {
+  Env.arguments = ["--patterns", each("inuit", "crow,crow", "crow,", "crow,omaha,eskimo", "")]
+  expect main() == 2 and Stdout.out.is_empty()
+  for name in ["eskimo", "hawaiian", "sudanese", "iroquois", "crow", "omaha"] {
+    expect Log.lines.any(line => line.contains(name))
+  }
+}

@@ -8,6 +8,7 @@ pub const key = Style { color: :yellow, bold: true }
 pub const cursor = Style { bold: true, reverse: true }
 pub const pencil = Style { italic: true }
 pub const lit = Style { color: :black, background: :yellow }
+pub const badge = Style { reverse: true }
 pub const right = Style { color: :green, bold: true }
 pub const wrong = Style { color: :red, bold: true }
 pub const heart = Style { color: :red }

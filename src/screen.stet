@@ -190,7 +190,7 @@ fn page_label(page: Int, count: Int) -> Text {
   " Page {page + 1} of {count}{if page + 1 < count { ": h for more" } else { "" }} "
 }
 
-// Draws the label, and after it, as many of the keys as fit.
+// Draws the label and any choice of patterns, and after them, as many of the keys as fit.
 fn draw_keys(edit frame: Frame, played: Game, label: Str) {
   always: List<(Str, Str)> = [("?", "help")]
   keys: List<(Str, Str)> = if played.light is not none {
@@ -203,6 +203,17 @@ fn draw_keys(edit frame: Frame, played: Game, label: Str) {
     ]
   } else if played.is_solved() {
     [("Enter", "next"), ("Tab", "remark"), ("Space", "light"), ("q", "quit")]
+  } else if not played.choice.picks.is_empty() {
+    // The choice takes room, so the keys that are least missed come last.
+    [
+      ("a-z", "seat"),
+      ("Tab", "remark"),
+      ("Space", "light"),
+      ("h", "hint"),
+      ("q", "quit"),
+      ("A-Z", "guess"),
+      ("←↑↓→", "move"),
+    ]
   } else {
     [
       ("←↑↓→", "move"),
@@ -216,6 +227,11 @@ fn draw_keys(edit frame: Frame, played: Game, label: Str) {
   }
 
   frame.put(0, frame.rows - 1, label, palette.lit)
+  if not played.choice.picks.is_empty() {
+    titles = played.choice.picks.map(pattern => pattern.title)
+    frame.append(" Chosen: {titles.join(", ")} ", palette.badge)
+  }
+
   for (key, use) in always + keys {
     if frame.write_position().0 + tui.display_width(" {key} {use}") > frame.columns { break }
     frame.append(" {key}", palette.key)
