@@ -129,7 +129,12 @@ fn why_unsuitable(told: Party, id: GuestId, chair_id: ChairId) -> Text {
 }
 
 fn toast(played: Game) -> Text {
-  onward = if played.level.next() == played.level { "another wedding" } else { "the next level" }
+  onward = if played.level.next() == played.level {
+    "another wedding, or 0 to choose which patterns to practise"
+  } else {
+    "the next level"
+  }
+
   "{revelation(played.puzzle)} Raise a glass, and press Enter for {onward}."
 }
 

@@ -4,6 +4,7 @@ import ./board { Board, Guess, a_wrong_seating_shows }
 import ./choice { Choice }
 import ./generator
 import ./hint { Hint }
+import ./kinship { Pattern }
 import ./level { Level }
 import ./light { Light }
 import ./party { GuestId }
@@ -13,7 +14,13 @@ import ./tree { ChairId }
 pub type Direction = left | right | up | down
 
 // A way to leave the current puzzle behind.
-pub type Departure = quit | start(Level)
+pub type Departure =
+  | quit
+  | start(Level)
+  | choose(Choice)  // A fresh puzzle on the same level.
+
+// The picks that the student is making. They only come into force along with a fresh puzzle.
+pub data Chooser { draft: Choice, refused: Pattern? = none }
 
 pub type Action =
   | move(Direction)
@@ -30,6 +37,9 @@ pub type Action =
   | previous_term
   | hint(page_count: Size)  // The pages that the window needs for the note that's showing.
   | toggle_help
+  | open_chooser
+  | pick(Pattern)
+  | close_chooser
   | leave(Departure)
   | confirm
   | dismiss
@@ -68,6 +78,7 @@ pub type Game {
   pub readonly message: Message = :welcome,
   pub readonly hint_page: Size = 0,  // Counted from 0, within the nudge or the answer.
   pub readonly is_help_open: Bool = false,
+  pub readonly chooser: Chooser? = none,
   pub readonly has_quit: Bool = false,
 }
   claim @board.is_for(@puzzle.party)
@@ -217,10 +228,14 @@ pub fn Game.act(edit self, action: Action) {
     :previous_term => @set_light(@light_or_new().with_other_term(@puzzle.party.tree, -1))
     :hint(page_count) => @hint(page_count)
     :toggle_help => @is_help_open = not @is_help_open
-    :leave(departure) => if @has_work_to_lose() {
-      @message = :confirming(departure)
-    } else {
-      @leave(departure)
+    :open_chooser => @chooser = Chooser { draft: @choice }
+    :pick(pattern) => if edit @chooser is some(open) {
+      open.refused = if open.draft.toggle(pattern) { none } else { pattern }
+    }
+    :close_chooser => @chooser = none
+    :leave(departure) => {
+      @chooser = none
+      if @has_work_to_lose() { @message = :confirming(departure) } else { @leave(departure) }
     }
     :confirm => if asked is some(departure) {
       @leave(departure)
@@ -359,5 +374,6 @@ fn Game.leave(edit self, departure: Departure) {
   match departure {
     :quit => @has_quit = true
     :start(wanted) => self = Game.new(@rng, wanted, @choice)
+    :choose(chosen) => self = Game.new(@rng, @level, chosen)
   }
 }

@@ -169,3 +169,106 @@ test "with no choice, none is shown, and the old seatings still win" {
   expect read_chart(grid).looks.map(look => look.writing).join(" ") == names
   expect shown_choice(grid) is none
 }
+
+// Reads the order of picking off the chooser, which has to show all six patterns by their numbers.
+fn picks_on(grid: Grid) -> List<Text> {
+  lines = grid.map(row => "{text_of(row).replace("│", "").trim()}")
+  expect lines.all(line => not line.contains("…"))
+  var picks = List<(Text, Text)>()
+  for index, title in ["Eskimo", "Hawaiian", "Sudanese", "Iroquois", "Crow", "Omaha"] {
+    label = "{index + 1}  {title}"
+    at = lines.find_where(line => line.starts_with(label)) else panic("{title} isn't listed")
+    expect lines[at + 1].words().count() >= 5
+    rank = lines[at].trim_prefix(label).trim()
+    if not rank.is_empty() { picks.push((rank, title)) }
+  }
+
+  picks.sort()
+  expect picks.map(((rank, _)) => rank).join(" ") == ["", "first", "first second"][picks.size]
+  picks.map(((_, title)) => title)
+}
+
+fn shows(grid: Grid, text: Str) -> Bool { grid.any(row => text_of(row).contains(text)) }
+
+fn writing_on(grid: Grid) -> List<Text> { read_chart(grid).looks.map(look => look.writing) }
+
+// On level 1, seed 1, Bea is in chair 1, and U would put Emil in chair 2.
+fn game_with_work() -> Game {
+  var played = fresh_game(1, :household)
+  _ = press(edit played, "b\x1b[Ceu")
+  played
+}
+
+test "the chooser asks before it loses work, and Esc at the question changes nothing" {
+  var played = game_with_work()
+  expect read_note(press(edit played, "05xu\r")).heading == "Start another puzzle?"
+  grid = press(edit played, "\x1b")
+  expect writing_on(grid) == ["Bea", "", "", "", ""] and shown_choice(grid) is none
+  expect writing_on(press(edit played, "U")) == ["Bea", "Emil", "", "", ""]
+  expect picks_on(press(edit played, "0")) == []
+
+  chosen = press(edit played, "5\r\r")
+  expect writing_on(chosen) == ["", "", "", "", ""] and shows(chosen, "Level 1 of 8")
+  expect sides(chosen) == [:crow, :crow] and shown_choice(chosen) == "Crow"
+
+  expect picks_on(press(edit played, "0")) == ["Crow"]
+  usual = press(edit played, "5\r3")
+  expect sides(usual) == [:hawaiian, :hawaiian] and read_guests(usual).size == 8
+  expect shown_choice(usual) is none
+}
+
+test "in the smallest window, the chooser shows the order of picking, and refuses a third" {
+  var played = fresh_game(each(0..3), :in_laws)
+  refused = press(edit played, "0624", (60, 20))
+  expect picks_on(refused) == ["Omaha", "Hawaiian"] and shows(refused, "Iroquois would be a third")
+  changed = press(edit played, "65", (60, 20))
+  expect picks_on(changed) == ["Hawaiian", "Crow"] and not shows(changed, "third")
+  expect shows(changed, "bride Hawaiian, groom Crow.")
+  expect sides(press(edit played, "\r", (60, 20))) == [:hawaiian, :crow]
+}
+
+// Compares the screens now, and those that show the redo, the choice and the next puzzle.
+fn expect_same_game(take one: Game, take other: Game) {
+  expect one.has_quit == other.has_quit
+  for keys in ["", "\x1bU", "0", "\x1b1\r"] {
+    expect press(edit one, keys) == press(edit other, keys)
+  }
+}
+
+test "whatever is typed in the chooser, Esc leaves the game just as it was" {
+  var played = game_with_work()
+  _ = press(edit played, "h")
+  before = played
+
+  // Enter and Esc leave the chooser, and Ctrl-C and Ctrl-Z are the terminal's.
+  key = each(List.filled_by(128, byte => "{Char(u8(byte))}") + ["\x1b[C", "\x1b[Z", "\x1b[3~"])
+  if key is "\r" | "\n" | "\x1b" | "\x03" | "\x1a" { return }
+  _ = press(edit played, "05{key}")
+  expect played.board == before.board
+  expect picks_on(press(edit played, key)) == ["Crow"]
+  _ = press(edit played, "\x1b")
+  expect_same_game(played, before)
+}
+
+test "in a window that's too small, 0 and the chooser's keys do nothing" {
+  var played = each(game_with_work(), fresh_game(1, :household), fresh_game(1, :mingling))
+  size = each((59, 24), (80, 19), (if played.level is :mingling { 60 } else { 1 }, 20))
+  closed = played
+  _ = press(edit played, "0", size)
+  expect_same_game(played, closed)
+
+  _ = press(edit played, "05")
+  open = played
+  expect not shows(press(edit played, each("5", "6", "\r", "\x1b", "n", "q"), size), "Crow")
+  expect picks_on(press(edit played, "")) == ["Crow"]
+  expect_same_game(played, open)
+}
+
+test "the last toast mentions 0, and after a win the chooser stays on its level" {
+  var played = fresh_game(1, each(Level.household, Level.mingling))
+  level = played.level
+  won = follow_hints(edit played)
+  expect read_note(won).body.contains("or 0 to choose") == (level is :mingling)
+  expect press(edit played, "06\x1b") == won
+  expect shows(press(edit played, "06\r"), "Level {level.number()} of 8 · 0 of")
+}

@@ -1,7 +1,8 @@
 // What each key does.
 import extra/term_ui as ui
 import extra/tui { Key }
-import ./game { Action, Game }
+import ./chooser
+import ./game { Action, Chooser, Game }
 import ./help
 import ./level
 import ./screen
@@ -13,6 +14,8 @@ pub fn show(edit played: Game) {
     if played.has_quit { ui.quit() }
     if played.is_help_open {
       help.show()
+    } else if played.chooser is some(open) and screen.has_room(played, columns, rows) {
+      chooser.show(open)
     } else {
       ui.canvas((edit frame) => screen.draw(edit frame, played))
     }
@@ -24,6 +27,9 @@ fn handle_keys(edit played: Game, columns: Int, rows: Int) {
     action = match event {
       :key(:escape | :enter | :char('?' | 'q'), :plain) if played.is_help_open => Action.toggle_help
       _ if played.is_help_open => return false
+      :key(key, :plain) if played.chooser is some(open) =>
+        chooser_action_for(open, key) else return false
+      _ if played.chooser is not none => return false
       :key(:tab, :shift) => Action.previous_remark
       :key(:char('h'), :plain) => Action.hint(screen.page_count(played, columns, rows))
       :key(key, :plain) => action_for(played, key) else return false
@@ -38,9 +44,20 @@ fn handle_keys(edit played: Game, columns: Int, rows: Int) {
   })
 }
 
-// A window that's too small shows neither the tree nor a question about leaving it.
+// A window that's too small doesn't show the tree, the chooser or a question about leaving.
 fn is_safe_unseen(played: Game, action: Action) -> Bool {
-  action is :toggle_help or (action is :leave(_) | :confirm and not played.has_work_to_lose())
+  action is :toggle_help
+    or (action is :leave(:quit | :start(_)) | :confirm and not played.has_work_to_lose())
+}
+
+fn chooser_action_for(open: Chooser, key: Key) -> Action? {
+  match key {
+    :enter => :leave(:choose(open.draft))
+    :escape => :close_chooser
+    :char('?') => :toggle_help
+    :char(digit) => :pick(try chooser.pattern_for(digit))
+    else => none
+  }
 }
 
 fn action_for(played: Game, key: Key) -> Action? {
@@ -62,6 +79,7 @@ fn action_for(played: Game, key: Key) -> Action? {
     :char('U') => :redo
     :char('n') => :leave(:start(played.level))
     :char('q') => :leave(:quit)
+    :char('0') => :open_chooser
     :char(digit) if digit.is_digit() =>
       :leave(:start(level.numbered(try level.Number.of(try digit.to_digit(10)))))
     :char(letter) => {

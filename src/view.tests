@@ -26,7 +26,7 @@ test "a small letter seats a guest, and a capital pencils one in" {
     and screen_after("bx").contains("0 of 6 seated")
   expect screen_after("bxu").contains("1 of 6 seated")
   expect screen_after("DB").contains(" bd ") and screen_after("DB").contains("(Bo? Dev?)")
-  expect screen_after("z09") == screen_after("")
+  expect screen_after("z9") == screen_after("")
 }
 
 test "a remark is ticked or crossed once both of its guests are seated" {
@@ -220,7 +220,7 @@ test "no key changes or abandons work that isn't on the screen" (
   for choice in choices.first_items(20) {
     before = played
     is_in_sight = type_keys(edit played, "", (columns, rows)).contains(" seated ")
-    _ = type_keys(edit played, "bdDxuUhnq1?\r\r\r"[choice % 14..][..1], (columns, rows))
+    _ = type_keys(edit played, "bdDxuUhnq10?\r\r\r"[choice % 15..][..1], (columns, rows))
     if played.has_quit or played.puzzle != before.puzzle or played.board != before.board {
       expect is_in_sight
     }
@@ -278,7 +278,8 @@ test "a new change ends what can be redone" {
 }
 
 // A few keys of each kind. Most are u, U or a change, so that they often follow each other.
-const editing_keys = "u|u|u|U|U|U|b|d|a|B|D|x|\x1b[C|\x1b[B|\t| |h|??|\x1b|\r|q\x1b|n\x1b"
+const editing_keys =
+  "u|u|u|U|U|U|b|d|a|B|D|x|\x1b[C|\x1b[B|\t| |h|??|\x1b|\r|q\x1b|n\x1b|05xu\x1b|05\r\x1b"
 
 test "u and U step along the trees that the student has made, and only a change drops any" (
   seed: u32,
