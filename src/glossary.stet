@@ -76,7 +76,19 @@ pub fn explain(patterns: [Pattern], term: Term) -> Text {
   if patterns is [one, other]
       and meaning(one, term) is some(shared)
       and meaning(other, term) == shared {
-    return "In both patterns, “{term.gloss()}” means {shared}."
+    return in_both(term, shared)
+  }
+
+  // These are the longest entries, so what two patterns share is only said once.
+  if patterns.size == 2
+      and patterns.all(pattern => pattern is :iroquois | :crow | :omaha)
+      and term is :word(role, sex)
+      and role is :child | :niece_or_nephew {
+    additions = patterns.filter_map(
+      pattern => " {pattern.title} adds {try cross_cousin_called(pattern, role, sex)}."
+    )
+    shared = meaning(:iroquois, term) else panic("Iroquois has these words")
+    return in_both(term, shared) + additions.join("")
   }
 
   patterns
@@ -86,3 +98,5 @@ pub fn explain(patterns: [Pattern], term: Term) -> Text {
     })
     .join(" ")
 }
+
+fn in_both(term: Term, shared: Str) -> Text { "In both patterns, “{term.gloss()}” means {shared}." }

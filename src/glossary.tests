@@ -43,6 +43,8 @@ test "a speaker who may be of either family gets both meanings" {
     == "Eskimo “cousin” means a child of any aunt or uncle. Hawaiian speakers never say “cousin”."
   expect explain([:eskimo, :hawaiian], :word(:spouse, :female))
     == "In both patterns, “wife” means only one's own wife."
+  expect explain([:crow, :omaha], :word(:niece_or_nephew, :male))
+    == "In both patterns, “nephew” means the son of a man's sister or a woman's brother (their spouses say so too). Crow adds a woman's mother's brother's son. Omaha adds a man's father's sister's son."
 }
 
 test "an explanation names just the relatives that the textbook's term covers" {

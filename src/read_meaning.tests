@@ -102,11 +102,17 @@ fn chain(firsts: [Text], lasts: [Text]) -> List<Text> {
 // Expects a text to say truly what a term means in each of these patterns, and in no other.
 pub fn expect_explained(text: Str, patterns: [Pattern], term: Str) {
   var covered = List<Pattern>()
-  for sentence in sentences(text) {
+  additions = sentences(text).filter(said => said.contains(" adds "))
+  expect additions.is_empty() or text.trim().starts_with("In both patterns, ")
+  expect additions.all(said => patterns.any(pattern => said.starts_with(pattern.title)))
+  for sentence in sentences(text).filter(said => not additions.has(said)) {
     if sentence.strip_prefix("In both patterns, “{term}” means ") is some(meaning) {
       expect patterns.size == 2
       for pattern in patterns {
-        expect read_meaning(term, meaning) == paths_called(pattern, term)
+        added = additions
+          .filter_map(said => said.strip_prefix("{pattern.title} adds "))
+          .flat_map(kin => read_meaning(term, kin))
+        expect (read_meaning(term, meaning) + added).sorted() == paths_called(pattern, term)
       }
 
       covered.extend(patterns)

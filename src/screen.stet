@@ -47,7 +47,6 @@ pub fn draw(edit frame: Frame, played: Game) {
   var tree_frame = Frame.new((frame.columns, tree_rows))
   diagram.draw(edit tree_frame, drawn, looks(played))
   frame.put_frame(0, 0, tree_frame)
-  draw_family_rule(edit frame, tree_rows, played)
   put_rows(edit frame, tree_rows + 1, guests)
 
   // A window that has grown may have fewer pages than the student had turned.
@@ -67,6 +66,9 @@ pub fn draw(edit frame: Frame, played: Game) {
   }
 
   draw_remarks(edit frame, played, remarks, remarks_top, max(note_top - remarks_top, 0))
+
+  // If the remarks' rule has moved up this far, the sides' patterns take its place.
+  draw_family_rule(edit frame, tree_rows, played)
   frame.put_frame(0, note_top, Frame.new((frame.columns, frame.rows - note_top)))
   draw_rule(edit frame, note_top, heading)
   put_rows(edit frame, note_top + 1, body)

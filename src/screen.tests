@@ -1,5 +1,6 @@
 // These tests play from the screen alone, and judge it by the textbook.
 import random
+import ./glossary
 import ./level
 import ./read_screen {
   press, read_chairs, read_chart, read_guests, read_note, read_remarks, rules, turn_pages,
@@ -232,5 +233,42 @@ test "in any window, a hint leaves the whole tree showing, and all of it can be 
 
     if rng.chance(0.2) { _ = reader.seat_at_random(edit played, edit rng, 1) }
     if played.is_solved() { return }
+  }
+}
+
+// The longest explanations are on level 8, where both patterns' are given, and they grow with a
+// full chair of guesses and with how the remark's guests are seated.
+test "with Crow or Omaha in a pair, the longest notes leave the tree and its patterns showing" {
+  picks = each(
+    [Pattern.crow, Pattern.omaha],
+    [Pattern.hawaiian, Pattern.crow],
+    [Pattern.omaha, Pattern.iroquois],
+  )
+  var played = fresh_game(each(0..8), :mingling, picks)
+  (reader, size) = (study(edit played), smallest_window(played))
+  everyone = reader.guests.map(guest => guest.name.first_bytes(1)).join("")
+  _ = press(edit played, "\x1b[D\x1b[D{everyone}")
+  solution = reader.seatings()[0]
+  for clue in reader.clues {
+    var seated = copy played
+    for guest in [clue.speaker, clue.subject] {
+      _ = reader.seat(edit seated, guest, solution[guest])
+    }
+
+    grid = press(edit seated, keys_to_reach(press(edit seated, ""), played.cursor), size)
+    expect_whole_note(seated, [grid])
+    expect grid.any(row => text_of(row).contains("{reader.guests[clue.subject].name} is my"))
+    _ = press(edit played, "\t")
+  }
+}
+
+// The tree's 8 rows, the patterns, the remark, the heading and the keys leave 8 rows of 20.
+test "no term's explanation is too long for the smallest window, in any pair of patterns" {
+  patterns = [each(Pattern.all), each(Pattern.all)]
+  heading = "Chair 20: the groom's mother's brother's daughter ({"Cleo? ".repeat(15)}Dora?)"
+  for role in kinship.Role.all {
+    explanation = glossary.explain(patterns, :word(role, :female))
+    body = "{explanation} As seated, Cleo is Dora's husband's brother's daughter."
+    expect wrap_note(Note { heading, body }, 60).body.size <= 8
   }
 }
