@@ -7,7 +7,7 @@ import ./read_hint {
 }
 import ./read_screen { press, read_chart, read_note }
 import ./read_tree { Grid }
-import ./samples { sample_party, sample_puzzle }
+import ./samples { sample_party, sample_puzzle, skewed_picks }
 import ./student { Clue, Student, chairs_marked, fresh_game, keys_to_reach, study }
 
 fn notes(seats: [Size?]) -> (Note, Note) {
@@ -177,6 +177,17 @@ test "each sentence of a hint is true, and each term is explained in its speaker
   // These puzzles have to include the cases in which a slip would show.
   expect longest >= if level is :mingling { 3 } else { level.min_steps }
   expect has_crossed_families == (level.hosts is :two_families)
+}
+
+test "in Crow and Omaha too, each sentence of a hint is true, and hints lead to a win" {
+  seed = each(0..10)
+  var played = fresh_game(
+    seed,
+    each(Level.cousins, Level.iroquois, Level.in_laws, Level.mingling),
+    skewed_picks(seed),
+  )
+  reader = study(edit played)
+  _ = follow_hints(edit played, reader, seed)
 }
 
 // Seats guests in this order on level 5, seed 1, by their names and their chairs' numbers.

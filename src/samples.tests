@@ -50,6 +50,12 @@ pub fn choice_of(picks: [Pattern]) -> Choice {
   chosen
 }
 
+// Crow or Omaha comes first, so that a family on its own speaks it, and any other comes second.
+pub fn skewed_picks(seed: Int) -> List<Pattern> {
+  first: Pattern = if seed % 2 == 0 { :crow } else { :omaha }
+  [first, Pattern.all.filter(pattern => pattern != first)[seed / 2 % 5]]
+}
+
 pub fn go_to(edit played: Game, chair: Size) {
   while played.cursor != chair { played.act(:move(:right)) }
 }

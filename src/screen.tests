@@ -6,6 +6,7 @@ import ./read_screen {
   press, read_chairs, read_chart, read_guests, read_note, read_remarks, rules, turn_pages,
 }
 import ./read_tree { Grid, text_of }
+import ./samples { skewed_picks }
 import ./student { Student, chairs_marked, fresh_game, keys_to_reach, study }
 
 // The least window that the game will show this puzzle in.
@@ -70,9 +71,8 @@ fn expect_true_marks(edit played: Game, reader: Student, size: (Int, Int)) {
   }
 }
 
-test "the names, the list of guests and each ✓ or ✗ follow the seating, right or wrong" {
-  seed = each(6..12)
-  var played = fresh_game(seed, each(Level.all)), rng = random.new(seed)
+fn expect_seating_to_show(take played: Game, seed: Int) {
+  var rng = random.new(seed)
   size = each(smallest_window(played), (80, 24))
   reader = study(edit played, size)
   grid = reader.seat_at_random(edit played, edit rng, reader.guests.size - 1, size)
@@ -86,6 +86,19 @@ test "the names, the list of guests and each ✓ or ✗ follow the seating, righ
   expect_true_marks(edit played, reader, size)
 }
 
+test "the names, the list of guests and each ✓ or ✗ follow the seating, right or wrong" {
+  seed = each(6..12)
+  expect_seating_to_show(fresh_game(seed, each(Level.all)), seed)
+}
+
+test "in Crow and Omaha too, each ✓ or ✗ follows the seating" {
+  seed = each(0..4)
+  expect_seating_to_show(
+    fresh_game(seed, each(Level.iroquois, Level.in_laws), skewed_picks(seed)),
+    seed,
+  )
+}
+
 test "in the smallest window, a long explanation doesn't hide the remark that it's about" {
   var played = fresh_game(29, :mingling), rng = random.new(29)
   reader = study(edit played)
@@ -94,7 +107,12 @@ test "in the smallest window, a long explanation doesn't hide the remark that it
 }
 
 test "from any chair, the light goes through every term, and stars just those that it means" {
-  var played = fresh_game(12, each(Level.all))
+  var played = if each(false, true) {
+    fresh_game(12, :crowd, [:crow, :omaha])
+  } else {
+    fresh_game(12, each(Level.all))
+  }
+
   is_inward = each(false, true)
   reader = study(edit played)
   for chair in 0..reader.chairs.size {
@@ -192,6 +210,17 @@ fn expect_whole_hint(edit played: Game, size: (Int, Int)) -> Text {
 
 test "in the smallest window, a long hint leaves the tree and both sides' patterns showing" {
   var played = fresh_game(each(76, 29), :mingling)
+  for _ in 0..20 {
+    heading = expect_whole_hint(edit played, (60, 20))
+    _ = press(edit played, initial_in(heading))
+  }
+
+  expect played.is_solved()
+}
+
+test "with Crow and Omaha together, a hint still leaves the tree showing, and can all be read" {
+  var played = fresh_game(7, :mingling, [:crow, :omaha])
+  expect smallest_window(played) == (60, 20)
   for _ in 0..20 {
     heading = expect_whole_hint(edit played, (60, 20))
     _ = press(edit played, initial_in(heading))

@@ -1,5 +1,6 @@
 // Types into the built program, PROGRAM, on a terminal of its own, and checks what it draws.
-// It plays the largest level from its hints. Whole screens are tested with a ui.Session.
+// It plays the largest level from its hints, without a choice of patterns and then with one. Whole
+// screens are tested with a ui.Session.
 import exec
 import net
 import settings
@@ -11,6 +12,18 @@ fn wait_for(terminal: net.Conn, edit screen: tui.Pane, text: Str) {
   while not screen.frame(0).text().contains(text) {
     output = tasks.limit_waits(10s, () => terminal.next()) catch _ { none }
     _ = screen.push(output else panic("it didn't show {text}, but {screen.frame(0).text()}"))
+  }
+}
+
+fn follow_hints(terminal: net.Conn, edit screen: tui.Pane) {
+  for seated in 1..=20 {
+    terminal.add("hhh".bytes)  // A nudge may have two pages, and a spare h leaves the answer up.
+    wait_for(terminal, edit screen, " belongs in chair ")
+    shown = screen.frame(0).text()
+    name = shown.cut_text("Hint: ").1 else panic("the hint names nobody")
+    terminal.add(name.first_bytes(1).lower_ascii().bytes)
+    wait_for(terminal, edit screen, "· {seated} of 20 seated")
+    wait_for(terminal, edit screen, if seated < 20 { "── Chair " } else { "Everyone is seated!" })
   }
 }
 
@@ -30,16 +43,13 @@ fn main() {
   wait_for(terminal, edit screen, "Level 1 of 8")
   terminal.add("8".bytes)
   wait_for(terminal, edit screen, "0 of 20 seated")
-  for seated in 1..=20 {
-    terminal.add("hhh".bytes)  // A nudge may have two pages, and a spare h leaves the answer up.
-    wait_for(terminal, edit screen, " belongs in chair ")
-    shown = screen.frame(0).text()
-    name = shown.cut_text("Hint: ").1 else panic("the hint names nobody")
-    terminal.add(name.first_bytes(1).lower_ascii().bytes)
-    wait_for(terminal, edit screen, "· {seated} of 20 seated")
-    wait_for(terminal, edit screen, if seated < 20 { "── Chair " } else { "Everyone is seated!" })
-  }
+  follow_hints(terminal, edit screen)
 
+  // Crow and Omaha together are among the slowest puzzles to make.
+  terminal.add("056\r".bytes)
+  wait_for(terminal, edit screen, "Chosen: Crow, Omaha")
+  wait_for(terminal, edit screen, "groom's side: Omaha")
+  follow_hints(terminal, edit screen)
   terminal.add("q".bytes)
 
   // Read to the end, since it can't end while the terminal's buffer is full.
