@@ -1,5 +1,8 @@
 // The patterns that the student has chosen to practise.
+import ./family
 import ./kinship { Pattern }
+import ./level { Level }
+import ./tree { Tree }
 
 // The picks are in the order that they were made. With none, it's the usual climb.
 pub type Choice { pub readonly picks: List<Pattern> = [] }
@@ -7,6 +10,21 @@ pub type Choice { pub readonly picks: List<Pattern> = [] }
   claim if @picks.size == 2 { @picks[0] != @picks[1] }
 
 pub const usual_climb = Choice {}
+
+// A family on its own speaks the first pick. Of two families, the bride's speaks it and the groom's
+// doesn't, and if there's a second pick, nothing else is spoken.
+pub spec fn Choice.is_spoken_on(self, drawn: Tree, wanted: Level) -> Bool {
+  @picks.size == 0 or every chair in drawn.chairs {
+    if wanted.hosts is :one_family(_, _) {
+      chair.pattern == @picks[0]
+    } else {
+      (@picks.size == 1 or chair.pattern == @picks[0] or chair.pattern == @picks[1])
+        and if chair.heads == family.newlyweds {
+          (chair.pattern == @picks[0]) == (chair.sex is :female)
+        }
+    }
+  }
+}
 
 // Picks a pattern or unpicks it. Returns false for a third pick, which is refused.
 pub fn Choice.toggle(edit self, pattern: Pattern) -> Bool {

@@ -72,18 +72,27 @@ fn party_of(kin: Kin) -> List<Kin> {
 
 // A tree on which the newlywed's partner comes alone, and speaks as the hosts do.
 pub fn one_family_tree(hosts: Family) -> Tree {
+  claim every chair in result.chairs { chair.pattern == hosts.pattern }
+
   finish(sketch(hosts, first_household: 1, has_partner: true).chairs)
 }
 
 // The families face each other. Neither may have cousins on its inner wing, because the newlyweds'
 // marriage line runs there.
 pub fn two_family_tree(left: Family, right: Family) -> Tree {
+  claim every chair in result.chairs { is_with(chair, left) or is_with(chair, right) }
+
   first = sketch(left, first_household: 1, has_partner: false)
   second = sketch(right, first_household: first.next_household, has_partner: false)
   mirror = last_column(first.chairs) + 2 + last_column(second.chairs)
   finish(
     first.chairs + second.chairs.map(chair => Chair { ..chair, column: mirror - chair.column })
   )
+}
+
+// The chair speaks as this family does, and isn't the other family's newlywed.
+pub spec fn is_with(chair: Chair, hosts: Family) -> Bool {
+  chair.pattern == hosts.pattern and if chair.heads == newlyweds { chair.sex == hosts.newlywed }
 }
 
 pub fn last_column(chairs: [Chair]) -> Int {
@@ -115,6 +124,13 @@ type Sketch {
 data Person { sex: Sex, born_in: Household? = none, heads: Household? = none }
 
 fn sketch(family: Family, first_household: Household, has_partner: Bool) -> Sketch {
+  require first_household > newlyweds
+
+  claim result.next_household > newlyweds
+  claim every chair in result.chairs {
+    chair.pattern == family.pattern and (has_partner or is_with(chair, family))
+  }
+
   var drawn = Sketch { family, next_household: first_household }
   (outer, inner) = (family.outer_parent, family.outer_parent.opposite())
   home = drawn.new_household()

@@ -82,6 +82,7 @@ pub type Game {
   pub readonly has_quit: Bool = false,
 }
   claim @board.is_for(@puzzle.party)
+  claim @choice.is_spoken_on(@puzzle.party.tree, @level)
   // A win can't be undone, so it can't be redone either.
   claim every earlier in @history {
     earlier.board.is_for(@puzzle.party) and not earlier.board.solves(@puzzle)
@@ -181,6 +182,19 @@ pub fn Game.act(edit self, action: Action) {
 
   claim if action is :leave(_) | :confirm {
     @is_untouched(before) or @has_quit or @board.is_blank()
+  }
+
+  // The choice only changes when the student asks for another, and that stays on the same level.
+  spec departure_taken = match (action, before.message) {
+    (:leave(departure), _) if not before.has_work_to_lose() => some(departure)
+    (:confirm, :confirming(departure)) => some(departure)
+    else => none
+  }
+
+  claim if departure_taken is some(:choose(chosen)) {
+    @choice == chosen and @level == before.level and @board.is_blank()
+  } else {
+    @choice == before.choice
   }
 
   // A guess never seats anyone either, or makes them stand.

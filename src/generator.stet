@@ -52,6 +52,8 @@ const trades_per_guest = 4
 const missing_remark_penalty = 100
 
 pub fn generate(edit rng: Rng, wanted: Level, chosen: Choice = choice.usual_climb) -> Puzzle {
+  claim chosen.is_spoken_on(result.party.tree, wanted)
+
   // The patterns are drawn just once, or those that are easiest to make a puzzle of would dominate.
   (first, second) = patterns_for(edit rng, wanted, chosen)
   loop {
@@ -92,6 +94,8 @@ fn random_tree(edit rng: Rng, wanted: Level, first: Pattern, second: Pattern) ->
 }
 
 fn propose(edit rng: Rng, wanted: Level, take drawn: Tree) -> Puzzle? {
+  claim if result is some(found) { found.party.tree == old drawn }
+
   var seating = List.filled_by(drawn.chairs.size, chair => ChairId(chair))
   rng.shuffle(edit seating)
   initials = rng.sample(names, seating.size).sorted()
