@@ -32,7 +32,7 @@
 - Quitting with q or starting another puzzle asks first if there's unfinished work, which includes work that can be redone, even on a blank tree. Ctrl-C doesn't ask.
 - A solved tree can't be changed. Enter goes to the next level, and the last level repeats.
 - A window that's under 60 by 20, or narrower than the tree, shows a request for more room. Until it has that, keys can only open the help, or leave a puzzle that has no work to lose.
-- In a small window, a long note takes its room from the remarks, and then from the list of guests. The remark that Tab has chosen still shows above its explanation, and Esc puts a hint away.
+- In a small window, a long note takes its room from the remarks, and then from the list of guests. The remark that Tab has chosen still shows above its explanation, without the remarks' heading if need be, and Esc puts a hint away.
 - A hint that doesn't fit below the sides' patterns comes in pages, and the bottom row says which page it is and whether there's more. `h` gives the answer only after the nudge's last page, and then stays on the answer, going around its pages. If the window is resized, the hint keeps its page number, or shows its last page if there are now fewer.
 - `--patterns` takes one name or two, with a comma between them, in upper or lower case. Anything else exits with 2, and lists the six.
 - A choice lasts until the chooser starts a puzzle with another. It leaves each level's guest count and difficulty alone, and any choice gives a puzzle within a few seconds. With no choice, Crow and Omaha never come up, and a seed gives the puzzles that it always has.
