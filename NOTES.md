@@ -4,7 +4,8 @@
 - **How far do the terms reach?** Textbook charts stop at blood relatives, but a wedding has in-laws. Here the spouse of an aunt or uncle is named as the pattern would suggest (an Iroquois father's brother's wife is a "mother"), the "-in-law" words have their narrow English meanings, and anyone more distant has no term at all.
 - **Should progress be saved?** The spec doesn't ask for it, so the program touches no files. Any level can be started directly instead.
 - **Should the last two levels always need three remarks at once?** Level 7 says that it may, and about 1 puzzle in 20 does, so it's mostly a larger level 6. On level 8 it's about 1 in 3. Insisting would make a puzzle slower to appear.
-- **Should the chooser open when only the tree is too wide?** “A window that's too small” is taken to mean any that shows the request for more room. So `0` does nothing at 60 columns if the tree needs 66, though the chooser itself would fit. The puzzle that Enter starts may need a wider window, as one from `n` may.
+- **Should the game ask before it drops the puzzle that `<` goes back to?** Only one is kept, so quitting or starting another drops it. Rule 6 is taken to cover its unfinished work, so the game asks, even from a blank or solved tree. Otherwise a stray 3 would lose a seating that the game had just promised to bring back.
+- **Should `<` bring back a puzzle's choice of patterns?** The ticket doesn't list it, but rule 8 would break if an Eskimo puzzle came back under “Chosen: Crow”. So the choice comes back too, and `n` and Enter go on in the one that's showing, as they do from its level.
 
 ## Rules that must always hold
 1. Nobody lies: every remark is true in its speaker's own pattern.
@@ -15,6 +16,8 @@
 6. One slip of a finger never costs me my work. Whatever `u` takes back, `U` restores exactly, until I make a new change.
 7. In every window that the game accepts, a hint never hides a chair or the line that gives each side's pattern, and I can read all of it.
 8. While a choice is in force, every puzzle is in the patterns that I chose. A family on its own speaks the first. Of two, the bride's speaks the first, and the groom's the second, or any of the other five if I chose only one.
+9. A puzzle that `<` brings back has exactly the work that I left in it.
+10. Whatever I do to one puzzle's tree never changes the other's.
 
 ## Other rules
 - The bride and groom count as married. Marriages are between a woman and a man, as on the textbook charts.
@@ -27,17 +30,20 @@
 - A seat is *borne out* if a hint's kind of deduction puts that guest in that chair, from a blank tree or from other seats that are borne out, whatever order they were filled in. Such a deduction is a chain of three remarks at most, each of which involves the guest that the one before it narrowed down.
 - Any other hint builds on just the seats that are borne out. It marks the rest with ?, right or wrong, says that they aren't settled yet, and counts them as free. If a deduction rules one of them out, it shows that, and otherwise it places a guest.
 - Seating a guest on a taken chair makes its guest stand. A chair's guesses come back when it's cleared, and clearing it again rubs them out.
-- Only a change to the tree, or another puzzle, ends what can be redone. A key that leaves the tree as it was isn't a change.
+- Only a change to its own tree ends what can be redone in a puzzle. A key that leaves the tree as it was isn't a change.
 - After `u` or `U`, the note names the change until the student does something else. Neither moves the cursor.
-- Quitting with q or starting another puzzle asks first if there's unfinished work, which includes work that can be redone, even on a blank tree. Ctrl-C doesn't ask.
+- Quitting with q or starting another puzzle asks first if this puzzle or the kept one has unfinished work, which includes work that can be redone, even on a blank tree. The question says which work would be lost, and which `<` would bring back. Ctrl-C doesn't ask.
+- The puzzle that was last left, in whichever way, is kept until the next is left or the program ends. `<` swaps it with the one that's showing, and never asks. It has its level, choice of patterns, seats, guesses, cursor, chosen remark and all that `u` and `U` could do, but no hint, light or question.
+- A solved puzzle comes back with its toast. An unsolved one comes back with a note that says so, and that `<` returns to the other. If none has been left, a note says that. Either note lasts until the student does something else.
+- `n` and Enter go on from the level that's showing. Going back neither replays nor skips any of a seed's fresh puzzles.
 - A solved tree can't be changed. Enter goes to the next level, and the last level repeats.
-- A window that's under 60 by 20, or narrower than the tree, shows a request for more room. Until it has that, keys can only open the help, or leave a puzzle that has no work to lose.
+- A window that's under 60 by 20, or narrower than the tree, shows a request for more room. Until it has that, keys can only open the help, go back with `<`, or leave if neither puzzle has unfinished work.
 - In a small window, a long note takes its room from the remarks, and then from the list of guests. The remark that Tab has chosen still shows above its explanation, without the remarks' heading if need be, and Esc puts a hint away.
 - A hint that doesn't fit below the sides' patterns comes in pages, and the bottom row says which page it is and whether there's more. `h` gives the answer only after the nudge's last page, and then stays on the answer, going around its pages. If the window is resized, the hint keeps its page number, or shows its last page if there are now fewer.
 - `--patterns` takes one name or two, with a comma between them, in upper or lower case. Anything else exits with 2, and lists the six.
-- A choice lasts until the chooser starts a puzzle with another. It leaves each level's guest count and difficulty alone, and any choice gives a puzzle within a few seconds. With no choice, Crow and Omaha never come up, and a seed gives the puzzles that it always has.
+- A choice lasts until the chooser starts a puzzle with another, or `<` brings back one that had another. It leaves each level's guest count and difficulty alone, and any choice gives a puzzle within a few seconds. With no choice, Crow and Omaha never come up, and a seed gives the puzzles that it always has.
 - From level 2 on, each Crow or Omaha family makes a remark about a cross cousin, and on levels 4 and 5 at least two. The toast gives one of those away.
 - A level's title and introduction fit the patterns that are spoken. For a Crow or Omaha family on its own, they teach its rule.
 - The bottom row names the choice that's in force. If that leaves too little room for the keys, the arrows and the pencil are the first to go.
-- The chooser opens on the present choice. 1 to 6 pick or unpick, a third pick is refused, and `?` opens the help. Enter starts a fresh puzzle on this level, even if the picks haven't changed or the tree is solved. Esc, there or at Enter's question, goes back to the puzzle and forgets the picks. No other key does anything in the chooser.
-- In a window that's too small, neither `0` nor the chooser's keys do anything. An open chooser waits, with its picks, until there's room again.
+- The chooser opens on the present choice. 1 to 6 pick or unpick, a third pick is refused, and `?` opens the help. Enter starts a fresh puzzle on this level, even if the picks haven't changed or the tree is solved. Esc, there or at Enter's question, goes back to the puzzle and forgets the picks. No other key does anything in the chooser. `<` does nothing there or in the help.
+- In a window that's too small, even if only for the tree, neither `0` nor the chooser's keys do anything. An open chooser waits, with its picks, until there's room again.
