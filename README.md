@@ -70,7 +70,7 @@ src/textbook.tests is a separate account of the six patterns, and src/student.te
 | kinship, tree, family | The six patterns, who is what to whom, and the shapes of families |
 | party, deduction, puzzle | What the student is told, what follows from it, and the guarantee of one seating |
 | level, choice, generator | The climb in difficulty, the patterns to practise, and fresh puzzles |
-| board, light, hint, game | The state of play |
+| board, attempt, light, hint, game | The state of play |
 | glossary, phrases, introduction, commentary, hint_text, help | The words |
 | palette, diagram, remark_list, screen, chooser, view, main | The screen and the keys |
 | student, read_tree, read_screen, read_meaning, read_hint | For the tests: reading the screen back, and judging it by the textbook |

@@ -1,6 +1,7 @@
 // What the game says to the student, below the remarks.
+import ./attempt { Attempt, Change }
 import ./family
-import ./game { Change, Game, Message }
+import ./game { Game, Message }
 import ./glossary
 import ./hint_text
 import ./introduction
@@ -12,13 +13,13 @@ import ./tree { ChairId, Tree }
 import ./phrases { Note }
 
 pub fn note(played: Game, message: Message) -> Note {
-  told = played.puzzle.party
+  told = played.current.puzzle.party
   match message {
-    :welcome => introduction.note(played.level, told.tree.chairs[0].pattern)
+    :welcome => introduction.note(played.current.level, told.tree.chairs[0].pattern)
     :usual if played.light is some(shining) => about_light(told.tree, shining)
     :usual => Note {
-      heading: chair_heading(played),
-      body: about_remark(played, told.remarks[played.selected_remark]),
+      heading: chair_heading(played.current),
+      body: about_remark(played.current, told.remarks[played.current.selected_remark]),
     }
     :nudge(given) => hint_text.nudge(told, given)
     :answer(given) => hint_text.answer(told, given)
@@ -51,10 +52,10 @@ pub fn note(played: Game, message: Message) -> Note {
 }
 
 // Says whose chair the cursor is on, and lists its guesses, since a small chair may not show all.
-fn chair_heading(played: Game) -> Text {
-  told = played.puzzle.party
-  heading = "Chair {played.cursor + 1}: {describe_chair(told.tree, played.cursor)}"
-  guesses = played.board.guesses_at(played.cursor).map(guest => told.guests[guest].name)
+fn chair_heading(current: Attempt) -> Text {
+  told = current.puzzle.party
+  heading = "Chair {current.cursor + 1}: {describe_chair(told.tree, current.cursor)}"
+  guesses = current.board.guesses_at(current.cursor).map(guest => told.guests[guest].name)
   if guesses.is_empty() { heading } else { "{heading} ({guesses.join("? ")}?)" }
 }
 
@@ -86,16 +87,16 @@ fn describe_change(told: Party, change: Change) -> Text {
 }
 
 fn what_is_lost(played: Game) -> Text {
-  if played.can_redo() {
+  if played.current.can_redo() {
     "This seating will be lost, with all that U could put back."
   } else {
     "This seating will be lost."
   }
 }
 
-fn about_remark(played: Game, remark: Remark) -> Text {
-  explanation = phrases.explain_term(played.puzzle.party, remark)
-  if phrases.as_seated(played.puzzle.party, played.board.seats, remark) is some(actual) {
+fn about_remark(current: Attempt, remark: Remark) -> Text {
+  explanation = phrases.explain_term(current.puzzle.party, remark)
+  if phrases.as_seated(current.puzzle.party, current.board.seats, remark) is some(actual) {
     "{explanation} {actual}"
   } else {
     explanation
@@ -129,13 +130,13 @@ fn why_unsuitable(told: Party, id: GuestId, chair_id: ChairId) -> Text {
 }
 
 fn toast(played: Game) -> Text {
-  onward = if played.level.next() == played.level {
+  onward = if played.current.level.next() == played.current.level {
     "another wedding, or 0 to choose which patterns to practise"
   } else {
     "the next level"
   }
 
-  "{revelation(played.puzzle)} Raise a glass, and press Enter for {onward}."
+  "{revelation(played.current.puzzle)} Raise a glass, and press Enter for {onward}."
 }
 
 // Gives away a relative who wasn't what they were called, if the puzzle had one. A Crow or Omaha

@@ -1,8 +1,8 @@
 // The state of play, and what the student can do to it. This module knows nothing about the screen.
 import random { Rng }
-import ./board { Board, Guess, a_wrong_seating_shows }
+import ./attempt { Attempt, Change, Revision }
+import ./board { Guess, a_wrong_seating_shows }
 import ./choice { Choice }
-import ./generator
 import ./hint { Hint }
 import ./kinship { Pattern }
 import ./level { Level }
@@ -44,12 +44,6 @@ pub type Action =
   | confirm
   | dismiss
 
-// Something that the student has done to the tree.
-pub type Change = seat(GuestId, ChairId) | pencil(Guess) | rub_out(Guess) | clear(ChairId)
-
-// A change, and the board that undoing or redoing it leads to.
-data Revision { change: Change, board: Board }
-
 // What the game is telling the student.
 pub type Message =
   | welcome
@@ -66,14 +60,7 @@ pub type Message =
 
 pub type Game {
   rng: Rng,
-  pub readonly level: Level,
-  pub readonly choice: Choice,
-  pub readonly puzzle: Puzzle,
-  pub readonly board: Board,
-  history: List<Revision> = [],  // What can be undone, with the next one last.
-  future: List<Revision> = [],   // What can be redone, likewise.
-  pub readonly cursor: ChairId = 0,
-  pub readonly selected_remark: Size = 0,
+  pub readonly current: Attempt,
   pub readonly light: Light? = none,
   pub readonly message: Message = :welcome,
   pub readonly hint_page: Size = 0,  // Counted from 0, within the nudge or the answer.
@@ -81,57 +68,48 @@ pub type Game {
   pub readonly chooser: Chooser? = none,
   pub readonly has_quit: Bool = false,
 }
-  claim @board.is_for(@puzzle.party)
-  claim @choice.is_spoken_on(@puzzle.party.tree, @level)
-  // A win can't be undone, so it can't be redone either.
-  claim every earlier in @history {
-    earlier.board.is_for(@puzzle.party) and not earlier.board.solves(@puzzle)
-  }
-  claim every later in @future {
-    later.board.is_for(@puzzle.party) and not later.board.solves(@puzzle)
-  }
-  // Undo leads all the way back to a blank tree.
-  claim if @history.size == 0 { @board.is_blank() } else { @history[0].board.is_blank() }
   // The toast only shows for a seating that has won.
-  claim if @message is :solved { @board.solves(@puzzle) }
+  claim if @message is :solved { @current.board.solves(@current.puzzle) }
   // After a win, the game has no more advice about the seating, since none could be followed.
-  claim if @board.solves(@puzzle) { @message is :solved | :usual | :welcome }
+  claim if @current.board.solves(@current.puzzle) { @message is :solved | :usual | :welcome }
   // The hint that's showing is the one for the seating as it stands.
   claim if @message is :nudge(given) | :answer(given) {
-    given == hint.find(@puzzle.party, @board.seats)
+    given == hint.find(@current.puzzle.party, @current.board.seats)
   }
   // When the game says that a remark is marked ✗, one is.
-  claim if @message is :misseated { @board.has_false_remark(@puzzle.party) }
+  claim if @message is :misseated { @current.board.has_false_remark(@current.puzzle.party) }
 
 pub fn Game.new(take rng: Rng, level: Level, take chosen: Choice = choice.usual_climb) -> Game {
-  fresh = generator.generate(edit rng, level, chosen)
-  Game { rng, level, choice: chosen, board: Board.new(fresh.party), puzzle: fresh }
+  current = Attempt.new(edit rng, level, chosen)
+  Game { rng, current }
 }
 
 // `rng` makes the puzzles that come after this one.
 pub fn Game.playing(take puzzle: Puzzle, level: Level, take rng: Rng) -> Game {
-  Game { rng, level, choice: choice.usual_climb, board: Board.new(puzzle.party), puzzle }
+  Game { rng, current: Attempt.at(puzzle, level) }
 }
 
-pub fn Game.is_solved(self) -> Bool { @board.solves(@puzzle) }
+pub fn Game.is_solved(self) -> Bool { @current.is_solved() }
 
 // The student has neither quit nor moved on.
 spec fn Game.is_same_puzzle(self, before: Game) -> Bool {
-  @puzzle == before.puzzle and @has_quit == before.has_quit
+  @current.puzzle == before.current.puzzle and @has_quit == before.has_quit
 }
 
 spec fn Game.is_untouched(self, before: Game) -> Bool {
   @is_same_puzzle(before)
-    and @board == before.board
-    and @history == before.history
-    and @future == before.future
+    and @current.board == before.current.board
+    and @current.history == before.current.history
+    and @current.future == before.current.future
 }
 
 // The two have the same work in them, but one change is undone in `earlier` and made in `later`.
 spec fn is_one_change_apart(earlier: Game, change: Change, later: Game) -> Bool {
   later.is_same_puzzle(earlier)
-    and later.history == earlier.history + [Revision { change, board: earlier.board }]
-    and earlier.future == later.future + [Revision { change, board: later.board }]
+    and later.current.history
+      == earlier.current.history + [Revision { change, board: earlier.current.board }]
+    and earlier.current.future
+      == later.current.future + [Revision { change, board: later.current.board }]
 }
 
 pub fn Game.act(edit self, action: Action) {
@@ -139,7 +117,7 @@ pub fn Game.act(edit self, action: Action) {
   spec is_agreed = action is :confirm and before.message is :confirming(_)
 
   // Unfinished work is only left behind by two actions in a row: one to leave, and one to confirm.
-  spec has_work = not before.board.is_blank() or before.future.size > 0
+  spec has_work = not before.current.board.is_blank() or before.current.future.size > 0
   claim if has_work and not before.is_solved() and not is_agreed { @is_same_puzzle(before) }
 
   claim if @message is :confirming(departure) {
@@ -151,16 +129,16 @@ pub fn Game.act(edit self, action: Action) {
     @is_untouched(before)
       or (not before.is_solved()
         and @is_same_puzzle(before)
-        and @board != before.board
-        and @history.last() is some(latest)
-        and latest.board == before.board
-        and @history == before.history + [latest]
-        and @future.size == 0)
+        and @current.board != before.current.board
+        and @current.history.last() is some(latest)
+        and latest.board == before.current.board
+        and @current.history == before.current.history + [latest]
+        and @current.future.size == 0)
   }
 
   // Undo takes back just the latest change, and redo puts back just the one that was last undone.
   claim if action is :undo {
-    if before.is_solved() or before.history.size == 0 {
+    if before.is_solved() or before.current.history.size == 0 {
       @is_untouched(before)
     } else {
       @message is :undone(change) and is_one_change_apart(self, change, before)
@@ -168,7 +146,7 @@ pub fn Game.act(edit self, action: Action) {
   }
 
   claim if action is :redo {
-    if before.is_solved() or before.future.size == 0 {
+    if before.is_solved() or before.current.future.size == 0 {
       @is_untouched(before)
     } else {
       @message is :redone(change) and is_one_change_apart(before, change, self)
@@ -181,7 +159,7 @@ pub fn Game.act(edit self, action: Action) {
   }
 
   claim if action is :leave(_) | :confirm {
-    @is_untouched(before) or @has_quit or @board.is_blank()
+    @is_untouched(before) or @has_quit or @current.board.is_blank()
   }
 
   // The choice only changes when the student asks for another, and that stays on the same level.
@@ -192,17 +170,19 @@ pub fn Game.act(edit self, action: Action) {
   }
 
   claim if departure_taken is some(:choose(chosen)) {
-    @choice == chosen and @level == before.level and @board.is_blank()
+    @current.choice == chosen
+      and @current.level == before.current.level
+      and @current.board.is_blank()
   } else {
-    @choice == before.choice
+    @current.choice == before.current.choice
   }
 
   // A guess never seats anyone either, or makes them stand.
-  claim if action is :pencil(_) { @board.seats == before.board.seats }
+  claim if action is :pencil(_) { @current.board.seats == before.current.board.seats }
 
   // A hint never outlasts the seating that it was reasoned from.
   claim if @message is :nudge(_) | :answer(_) {
-    @puzzle == before.puzzle and @board == before.board
+    @current.puzzle == before.current.puzzle and @current.board == before.current.board
   }
 
   // The answer only comes after the nudge's last page, and starts on its own first.
@@ -214,8 +194,10 @@ pub fn Game.act(edit self, action: Action) {
   }
 
   // A guest can always be put in a chair that suits them.
-  claim if action is :seat(guest) and not before.is_solved() and before.suits_cursor(guest) {
-    @board.seats[guest] == before.cursor
+  claim if action is :seat(guest)
+      and not before.is_solved()
+      and before.current.suits_cursor(guest) {
+    @current.board.seats[guest] == before.current.cursor
   }
 
   // Any other action withdraws the question, so that a later Enter can't answer it by accident.
@@ -229,20 +211,24 @@ pub fn Game.act(edit self, action: Action) {
     :move(direction) => @move(direction)
     :seat(guest) => @seat(guest)
     :pencil(guest) => @pencil(guest)
-    :clear => @write(:clear(@cursor))
-    :undo => @undo()
-    :redo => @redo()
+    :clear => @write(:clear(@current.cursor))
+    :undo => if @current.undo() is some(change) { @message = :undone(change) }
+    :redo => if @current.redo() is some(change) { @message = :redone(change) }
     :next_remark => @select_remark(1)
     :previous_remark => @select_remark(-1)
     :toggle_light => @set_light(
-      if @light?.chair == @cursor { none } else { Light { ..@light_or_new(), chair: @cursor } }
+      if @light?.chair == @current.cursor {
+        none
+      } else {
+        Light { ..@light_or_new(), chair: @current.cursor }
+      }
     )
     :reverse_light => @set_light(@light_or_new().reversed())
-    :next_term => @set_light(@light_or_new().with_other_term(@puzzle.party.tree, 1))
-    :previous_term => @set_light(@light_or_new().with_other_term(@puzzle.party.tree, -1))
+    :next_term => @set_light(@light_or_new().with_other_term(@current.puzzle.party.tree, 1))
+    :previous_term => @set_light(@light_or_new().with_other_term(@current.puzzle.party.tree, -1))
     :hint(page_count) => @hint(page_count)
     :toggle_help => @is_help_open = not @is_help_open
-    :open_chooser => @chooser = Chooser { draft: @choice }
+    :open_chooser => @chooser = Chooser { draft: @current.choice }
     :pick(pattern) => if edit @chooser is some(open) {
       open.refused = if open.draft.toggle(pattern) { none } else { pattern }
     }
@@ -254,7 +240,7 @@ pub fn Game.act(edit self, action: Action) {
     :confirm => if asked is some(departure) {
       @leave(departure)
     } else if @is_solved() {
-      @leave(:start(@level.next()))
+      @leave(:start(@current.level.next()))
     }
     :dismiss => @set_light(none)
   }
@@ -262,93 +248,69 @@ pub fn Game.act(edit self, action: Action) {
 
 // Left and right follow the chairs' numbers. Up and down go to the nearest chair in that row.
 fn Game.move(edit self, direction: Direction) {
-  chairs = @puzzle.party.tree.chairs
-  here = chairs[@cursor]
-  @cursor = match direction {
-    :left => (@cursor - 1).floor_mod(chairs.size)
-    :right => (@cursor + 1) % chairs.size
+  chairs = @current.puzzle.party.tree.chairs
+  here = chairs[@current.cursor]
+  @current.cursor = match direction {
+    :left => (@current.cursor - 1).floor_mod(chairs.size)
+    :right => (@current.cursor + 1) % chairs.size
     :up | :down => {
       generation = here.generation + if direction is :up { -1 } else { 1 }
-      row = @puzzle.party.tree.chairs_where(chair => chairs[chair].generation == generation)
-      row.min_by(chair => (chairs[chair].column - here.column).abs()) else @cursor
+      row = @current.puzzle.party.tree.chairs_where(chair => chairs[chair].generation == generation)
+      row.min_by(chair => (chairs[chair].column - here.column).abs()) else @current.cursor
     }
   }
 }
 
-fn Game.suits_cursor(self, guest: GuestId) -> Bool {
-  @puzzle.party.guests[guest].suits(@puzzle.party.tree.chairs[@cursor])
-}
-
 fn Game.seat(edit self, guest: GuestId) {
   if @is_solved() { return }
-  if @suits_cursor(guest) {
-    @write(:seat(guest, @cursor))
+  if @current.suits_cursor(guest) {
+    @write(:seat(guest, @current.cursor))
   } else {
-    @message = :unsuitable(guest, @cursor)
+    @message = :unsuitable(guest, @current.cursor)
   }
 }
 
 fn Game.pencil(edit self, guest: GuestId) {
   if @is_solved() { return }
-  if not @suits_cursor(guest) {
-    @message = :unsuitable(guest, @cursor)
-  } else if @board.occupant(@cursor) is some(sitter) {
+  if not @current.suits_cursor(guest) {
+    @message = :unsuitable(guest, @current.cursor)
+  } else if @current.board.occupant(@current.cursor) is some(sitter) {
     @message = :occupied(sitter)
   } else {
-    guess = Guess { guest, chair: @cursor }
-    @write(if @board.guesses.has(guess) { :rub_out(guess) } else { :pencil(guess) })
+    guess = Guess { guest, chair: @current.cursor }
+    @write(if @current.board.guesses.has(guess) { :rub_out(guess) } else { :pencil(guess) })
   }
 }
 
-// Changes the tree, in a way that can be undone. A solved tree stays as it is.
 fn Game.write(edit self, change: Change) {
-  proved require if change is :seat(guest, chair) { chair == @cursor and @suits_cursor(guest) }
-
-  if @is_solved() { return }
-  var draft = @board
-  match change {
-    :seat(guest, chair) => draft.seat(guest, chair)
-    :pencil(guess) | :rub_out(guess) => draft.toggle_guess(guess)
-    :clear(chair) => draft.clear(chair)
+  proved require if change is :seat(guest, chair) {
+    chair == @current.cursor and @current.suits_cursor(guest)
   }
 
-  if draft == @board { return }
-  proof a_wrong_seating_shows(draft, @puzzle)
-  @message = if draft.solves(@puzzle) {
+  if not @current.write(change) { return }
+  proof a_wrong_seating_shows(@current.board, @current.puzzle)
+  @message = if @current.is_solved() {
     :solved
-  } else if draft.seats.has(none) {
+  } else if @current.board.seats.has(none) {
     :usual
   } else {
     :misseated
   }
-
-  @history.push(Revision { change, board: replace(edit @board, draft) })
-  @future.clear()
-}
-
-fn Game.undo(edit self) {
-  if @is_solved() { return }
-  Revision { change, board } = @history.pop() else return
-  @future.push(Revision { change, board: replace(edit @board, board) })
-  @message = :undone(change)
-}
-
-fn Game.redo(edit self) {
-  if @is_solved() { return }
-  Revision { change, board } = @future.pop() else return
-  @history.push(Revision { change, board: replace(edit @board, board) })
-  @message = :redone(change)
 }
 
 fn Game.select_remark(edit self, offset: Int) {
-  @selected_remark = (@selected_remark + offset).floor_mod(@puzzle.party.remarks.size)
-  term = @puzzle.party.remarks[@selected_remark].term
+  @current.selected_remark =
+    (@current.selected_remark + offset).floor_mod(@current.puzzle.party.remarks.size)
+  term = @current.puzzle.party.remarks[@current.selected_remark].term
   @set_light(@light.map(shining => Light { ..shining, term }))
 }
 
 // A new light shines the selected remark's term from the cursor. It stays when the cursor leaves.
 fn Game.light_or_new(self) -> Light {
-  @light else Light { chair: @cursor, term: @puzzle.party.remarks[@selected_remark].term }
+  @light else Light {
+    chair: @current.cursor,
+    term: @current.puzzle.party.remarks[@current.selected_remark].term,
+  }
 }
 
 fn Game.set_light(edit self, shining: Light?) {
@@ -367,27 +329,23 @@ fn Game.hint(edit self, page_count: Size) {
   @hint_page = 0
   @light = none
   if @message is :nudge(given) {
-    if given.finding is :placed(found) { @cursor = found.chairs[0] }
+    if given.finding is :placed(found) { @current.cursor = found.chairs[0] }
     @message = :answer(given)
   } else if @message is not :answer(_) {
-    given = hint.find(@puzzle.party, @board.seats)
-    @selected_remark = given.remarks(@puzzle.party)[0]
+    given = hint.find(@current.puzzle.party, @current.board.seats)
+    @current.selected_remark = given.remarks(@current.puzzle.party)[0]
     @message = :nudge(given)
   }
 }
 
 pub fn Game.is_hinting(self) -> Bool { @message is :nudge(_) | :answer(_) }
 
-pub fn Game.can_redo(self) -> Bool { not @future.is_empty() }
-
-pub fn Game.has_work_to_lose(self) -> Bool {
-  (not @history.is_empty() or @can_redo()) and not @is_solved()
-}
+pub fn Game.has_work_to_lose(self) -> Bool { @current.has_unfinished_work() }
 
 fn Game.leave(edit self, departure: Departure) {
   match departure {
     :quit => @has_quit = true
-    :start(wanted) => self = Game.new(@rng, wanted, @choice)
-    :choose(chosen) => self = Game.new(@rng, @level, chosen)
+    :start(wanted) => self = Game.new(@rng, wanted, @current.choice)
+    :choose(chosen) => self = Game.new(@rng, @current.level, chosen)
   }
 }

@@ -7,25 +7,27 @@ fn after(actions: [Action]) -> Game {
 }
 
 test "the arrows move between chairs" {
-  expect after([:move(:left)]).cursor == 5 and after([:move(:up)]).cursor == 0
-  expect after([:move(:down)]).cursor == 3
-  expect after([:move(:left), :move(:up)]).cursor == 2
+  expect after([:move(:left)]).current.cursor == 5 and after([:move(:up)]).current.cursor == 0
+  expect after([:move(:down)]).current.cursor == 3
+  expect after([:move(:left), :move(:up)]).current.cursor == 2
 }
 
 test "a guest moves to the cursor, and displaces whoever was there" {
-  expect after([:seat(1), :move(:right), :seat(1)]).board.seats == [none, 1, none, none, none, none]
-  expect after([:seat(1), :seat(3)]).board.seats == [none, none, none, 0, none, none]
+  expect after([:seat(1), :move(:right), :seat(1)]).current.board.seats
+    == [none, 1, none, none, none, none]
+  expect after([:seat(1), :seat(3)]).current.board.seats == [none, none, none, 0, none, none]
 }
 
 test "a woman can't have a man's chair, even in pencil" {
   played = after([each(Action.seat(0), Action.pencil(0))])
-  expect played.board == sample_game().board and played.message == :unsuitable(0, 0)
+  expect played.current.board == sample_game().current.board and played.message == :unsuitable(0, 0)
 }
 
 test "guesses toggle, wait under a seated guest, and are rubbed out last" {
-  expect after([:pencil(3), :pencil(1), :pencil(5), :pencil(5)]).board.guesses_at(0) == [1, 3]
-  expect after([:pencil(3), :seat(1), :clear]).board == after([:pencil(3)]).board
-  expect after([:pencil(3), :seat(1), :clear, :clear]).board == sample_game().board
+  expect after([:pencil(3), :pencil(1), :pencil(5), :pencil(5)]).current.board.guesses_at(0)
+    == [1, 3]
+  expect after([:pencil(3), :seat(1), :clear]).current.board == after([:pencil(3)]).current.board
+  expect after([:pencil(3), :seat(1), :clear, :clear]).current.board == sample_game().current.board
   expect after([:seat(1), :pencil(3)]).message == :occupied(1)
 }
 
@@ -40,7 +42,7 @@ test "the right seating wins, stays put and leads to the next level" {
   played.act(each(Action.clear, Action.undo, Action.redo, Action.seat(1)))
   expect played.is_solved()
   played.act(:confirm)
-  expect played.level == :in_laws and not played.is_solved()
+  expect played.current.level == :in_laws and not played.is_solved()
 }
 
 test "leaving asks first, but only if there's work to lose" {
@@ -48,7 +50,7 @@ test "leaving asks first, but only if there's work to lose" {
   expect not after([:seat(1), :leave(:quit), :leave(:quit)]).has_quit
   expect after([:seat(1), :leave(:quit), :confirm]).has_quit
   expect not after([:seat(1), :leave(:quit), :move(:left), :confirm]).has_quit
-  expect after([:seat(1), :leave(:start(:household)), :confirm]).level == :household
+  expect after([:seat(1), :leave(:start(:household)), :confirm]).current.level == :household
 }
 
 test "whatever one key does to the work so far, undo or redo restores it" (actions: List<Action>) {
@@ -62,22 +64,23 @@ test "whatever one key does to the work so far, undo or redo restores it" (actio
 
     before = played
     played.act(action)
-    if played.has_quit or played.puzzle != before.puzzle {
+    if played.has_quit or played.current.puzzle != before.current.puzzle {
       expect action is :confirm and before.message is :confirming(_)
       return
     }
 
     if played.is_solved() { return }
-    if played.board != before.board and action is not :undo {
+    if played.current.board != before.current.board and action is not :undo {
       var undone = copy played
       undone.act(:undo)
-      expect undone.board == before.board
+      expect undone.current.board == before.current.board
     }
 
-    if played.board != before.board and action is :undo {
+    if played.current.board != before.current.board and action is :undo {
       var redone = copy played
       redone.act(:redo)
-      expect redone.board == before.board and redone.history == before.history
+      expect redone.current.board == before.current.board
+        and redone.current.history == before.current.history
     }
   }
 }

@@ -244,7 +244,7 @@ test "whatever is typed in the chooser, Esc leaves the game just as it was" {
   key = each(List.filled_by(128, byte => "{Char(u8(byte))}") + ["\x1b[C", "\x1b[Z", "\x1b[3~"])
   if key is "\r" | "\n" | "\x1b" | "\x03" | "\x1a" { return }
   _ = press(edit played, "05{key}")
-  expect played.board == before.board
+  expect played.current.board == before.current.board
   expect picks_on(press(edit played, key)) == ["Crow"]
   _ = press(edit played, "\x1b")
   expect_same_game(played, before)
@@ -252,7 +252,7 @@ test "whatever is typed in the chooser, Esc leaves the game just as it was" {
 
 test "in a window that's too small, 0 and the chooser's keys do nothing" {
   var played = each(game_with_work(), fresh_game(1, :household), fresh_game(1, :mingling))
-  size = each((59, 24), (80, 19), (if played.level is :mingling { 60 } else { 1 }, 20))
+  size = each((59, 24), (80, 19), (if played.current.level is :mingling { 60 } else { 1 }, 20))
   closed = played
   _ = press(edit played, "0", size)
   expect_same_game(played, closed)
@@ -266,7 +266,7 @@ test "in a window that's too small, 0 and the chooser's keys do nothing" {
 
 test "the last toast mentions 0, and after a win the chooser stays on its level" {
   var played = fresh_game(1, each(Level.household, Level.mingling))
-  level = played.level
+  level = played.current.level
   won = follow_hints(edit played)
   expect read_note(won).body.contains("or 0 to choose") == (level is :mingling)
   expect press(edit played, "06\x1b") == won

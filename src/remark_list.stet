@@ -16,21 +16,21 @@ type Entry { verdict: Bool?, rows: List<List<Run>> }
 pub type RemarkList { entries: List<Entry>, selected: Size, column_count: Int, column_width: Int }
 
 pub fn RemarkList.new(played: Game, width: Int) -> RemarkList {
-  told = played.puzzle.party
+  told = played.current.puzzle.party
   lines = List.filled_by(
     told.remarks.size,
-    index => remark_runs(told.guests, told.remarks[index], index == played.selected_remark),
+    index => remark_runs(told.guests, told.remarks[index], index == played.current.selected_remark),
   )
   widest = lines.map(runs => tui.row_width(runs)).max() else panic("a puzzle has remarks")
   unwrapped_count = min(width / (mark_width + widest + 2), max_column_count)
   column_count = max(unwrapped_count, if width >= 2 * usual_column_width { 2 } else { 1 })
   column_width = width / column_count
   entries = List.filled_by(lines.size, index => Entry {
-    verdict: told.verdict(told.remarks[index], played.board.seats),
+    verdict: told.verdict(told.remarks[index], played.current.board.seats),
     rows: tui.wrap(lines[index], column_width - mark_width - 1),
   })
 
-  RemarkList { entries, selected: played.selected_remark, column_count, column_width }
+  RemarkList { entries, selected: played.current.selected_remark, column_count, column_width }
 }
 
 fn remark_runs(guests: [Guest], remark: Remark, is_selected: Bool) -> List<Run> {

@@ -57,7 +57,7 @@ pub fn skewed_picks(seed: Int) -> List<Pattern> {
 }
 
 pub fn go_to(edit played: Game, chair: Size) {
-  while played.cursor != chair { played.act(:move(:right)) }
+  while played.current.cursor != chair { played.act(:move(:right)) }
 }
 
 pub fn seat_at(edit played: Game, guest: Size, chair: Size) {

@@ -21,7 +21,7 @@ const fixed_rows = 4
 const roomy_note_rows = 6
 
 fn needed_columns(played: Game) -> Int {
-  max(diagram.min_columns(played.puzzle.party.tree), min_columns)
+  max(diagram.min_columns(played.current.puzzle.party.tree), min_columns)
 }
 
 pub fn has_room(played: Game, columns: Int, rows: Int) -> Bool {
@@ -34,7 +34,7 @@ pub fn page_count(played: Game, columns: Int, rows: Int) -> Size {
 }
 
 pub fn draw(edit frame: Frame, played: Game) {
-  drawn = played.puzzle.party.tree
+  drawn = played.current.puzzle.party.tree
   if not has_room(played, frame.columns, frame.rows) {
     plea = "This tree needs a window of {needed_columns(played)} columns by {min_rows} rows. "
       + "Make it larger, or press Ctrl-C to quit."
@@ -78,7 +78,7 @@ pub fn draw(edit frame: Frame, played: Game) {
 // Shares the spare rows between the tree and the note. It doesn't depend on the note that's
 // showing, so the tree stays still during a puzzle.
 fn tree_height(played: Game, columns: Int, rows: Int) -> Int {
-  drawn = played.puzzle.party.tree
+  drawn = played.current.puzzle.party.tree
   remark_rows = RemarkList.new(played, columns - 1).full_height()
   room = rows - fixed_rows - guest_rows(played, columns).size - remark_rows
   welcome_rows = wrap_text(commentary.note(played, :welcome).body, columns).size
@@ -88,18 +88,18 @@ fn tree_height(played: Game, columns: Int, rows: Int) -> Int {
 }
 
 fn looks(played: Game) -> List<Look> {
-  guests = played.puzzle.party.guests
+  guests = played.current.puzzle.party.guests
   marked = marks(played)
   List.filled_by(marked.size, chair => Look {
-    name: played.board.occupant(chair).map(guest => guests[guest].name),
-    guesses: played.board.guesses_at(chair).map(guest => "{guests[guest].key()}").join(""),
+    name: played.current.board.occupant(chair).map(guest => guests[guest].name),
+    guesses: played.current.board.guesses_at(chair).map(guest => "{guests[guest].key()}").join(""),
     mark: marked[chair],
-    has_cursor: chair == played.cursor,
+    has_cursor: chair == played.current.cursor,
   })
 }
 
 fn marks(played: Game) -> List<Mark> {
-  drawn = played.puzzle.party.tree
+  drawn = played.current.puzzle.party.tree
   var marked = List.filled(drawn.chairs.size, Mark.plain)
   if played.light is some(shining) {
     marked[shining.chair] = :source
@@ -112,7 +112,8 @@ fn marks(played: Game) -> List<Mark> {
 
   if played.message is :nudge(given) | :answer(given) {
     for guest in given.doubted {
-      marked[played.board.seats[guest] else panic("a change to the board ends a hint")] = :doubted
+      chair = played.current.board.seats[guest] else panic("a change to the board ends a hint")
+      marked[chair] = :doubted
     }
   }
 
@@ -121,7 +122,7 @@ fn marks(played: Game) -> List<Mark> {
 
 // Labels each family below its own side of the tree.
 fn draw_family_rule(edit frame: Frame, row: Int, played: Game) {
-  drawn = played.puzzle.party.tree
+  drawn = played.current.puzzle.party.tree
   draw_rule(edit frame, row, "")
   hosts = family.hosts(drawn)
   for index, host in hosts {
@@ -137,7 +138,7 @@ fn draw_family_rule(edit frame: Frame, row: Int, played: Game) {
 
 // Lists the guests by family, women first. Those who are seated are struck out.
 fn guest_rows(played: Game, columns: Int) -> List<List<Run>> {
-  told = played.puzzle.party
+  told = played.current.puzzle.party
   var groups = List<Pattern?>(), rows = List<List<Run>>()
   for chair in family.hosts(told.tree).map(host => told.tree.chairs[host]) {
     groups.push_unique(
@@ -151,7 +152,7 @@ fn guest_rows(played: Game, columns: Int) -> List<List<Run>> {
     for sex in kinship.Sex.all {
       for id, guest in told.guests {
         if guest.pattern != group or guest.sex != sex { continue }
-        is_seated = played.board.seats[id] is not none
+        is_seated = played.current.board.seats[id] is not none
         style = Style {
           color: palette.color_of(group),
           bold: not is_seated,
@@ -175,15 +176,15 @@ fn draw_remarks(edit frame: Frame, played: Game, remarks: RemarkList, top: Int, 
   shown = remarks.draw(edit list_frame)
   frame.put_frame(1, top, list_frame)
 
-  total = played.puzzle.party.remarks.size
+  total = played.current.puzzle.party.remarks.size
   draw_rule(
     edit frame,
     top - 1,
     if shown == total { "Remarks" } else { "Remarks ({total - shown} more: Tab)" },
   )
-  seated = played.board.seats.count(seat => seat is not none)
-  progress = " Level {played.level.number()} of {Level.all.size} "
-    + "· {seated} of {played.board.seats.size} seated "
+  seated = played.current.board.seats.count(seat => seat is not none)
+  progress = " Level {played.current.level.number()} of {Level.all.size} "
+    + "· {seated} of {played.current.board.seats.size} seated "
   frame.put(frame.columns - 2 - tui.display_width(progress), top - 1, progress, Style {})
 }
 
@@ -205,7 +206,7 @@ fn draw_keys(edit frame: Frame, played: Game, label: Str) {
     ]
   } else if played.is_solved() {
     [("Enter", "next"), ("Tab", "remark"), ("Space", "light"), ("q", "quit")]
-  } else if not played.choice.picks.is_empty() {
+  } else if not played.current.choice.picks.is_empty() {
     // The choice takes room, so the keys that are least missed come last.
     [
       ("a-z", "seat"),
@@ -229,8 +230,8 @@ fn draw_keys(edit frame: Frame, played: Game, label: Str) {
   }
 
   frame.put(0, frame.rows - 1, label, palette.lit)
-  if not played.choice.picks.is_empty() {
-    titles = played.choice.picks.map(pattern => pattern.title)
+  if not played.current.choice.picks.is_empty() {
+    titles = played.current.choice.picks.map(pattern => pattern.title)
     frame.append(" Chosen: {titles.join(", ")} ", palette.badge)
   }
 

@@ -11,7 +11,7 @@ import ./student { Student, chairs_marked, fresh_game, keys_to_reach, study }
 
 // The least window that the game will show this puzzle in.
 fn smallest_window(played: Game) -> (Int, Int) {
-  (max(diagram.min_columns(played.puzzle.party.tree), 60), 20)
+  (max(diagram.min_columns(played.current.puzzle.party.tree), 60), 20)
 }
 
 fn expect_to_win_from_the_screen(take played: Game, size: (Int, Int)) {
@@ -34,7 +34,7 @@ test "what's on the screen has exactly one seating, and that one wins" {
 test "each chair and each guest is shown with the pattern that they speak" {
   var played = fresh_game(each(3..6), each(Level.all))
   grid = press(edit played, "")
-  (told, seen) = (played.puzzle.party, read_chart(grid))
+  (told, seen) = (played.current.puzzle.party, read_chart(grid))
   expect seen.chairs.map(chair => chair.pattern) == told.tree.chairs.map(chair => chair.pattern)
   for id, look in seen.looks {
     expect look.color == palette.color_of(seen.chairs[id].pattern)
@@ -44,13 +44,14 @@ test "each chair and each guest is shown with the pattern that they speak" {
   expect listed.map(guest => guest.name).sorted() == told.guests.map(guest => guest.name).sorted()
   for id, guest in told.guests {
     shown = listed.first_where(other => other.name == guest.name) else panic("they're all listed")
-    chair = told.tree.chairs[played.puzzle.solution[id]]
+    chair = told.tree.chairs[played.current.puzzle.solution[id]]
     expect shown.sex == chair.sex
-    expect shown.pattern == if played.level.hosts is :two_families { chair.pattern } else { none }
+    expect shown.pattern
+      == if played.current.level.hosts is :two_families { chair.pattern } else { none }
 
     // A color mustn't give away a guest who is hiding their side.
     expect shown.color
-      == if played.level is :mingling { :usual } else { palette.color_of(chair.pattern) }
+      == if played.current.level is :mingling { :usual } else { palette.color_of(chair.pattern) }
   }
 }
 
@@ -77,8 +78,8 @@ fn expect_seating_to_show(take played: Game, seed: Int) {
   reader = study(edit played, size)
   grid = reader.seat_at_random(edit played, edit rng, reader.guests.size - 1, size)
   seats = reader.seats_on(grid)
-  for id, guest in played.puzzle.party.guests {
-    expect seats[reader.guest_named(guest.name)] == played.board.seats[id]
+  for id, guest in played.current.puzzle.party.guests {
+    expect seats[reader.guest_named(guest.name)] == played.current.board.seats[id]
   }
 
   expect read_guests(grid).map(guest => guest.is_struck_out) == seats.map(seat => seat is not none)
@@ -127,7 +128,7 @@ test "from any chair, the light goes through every term, and stars just those th
         heading.replace("”", "“").split_text("“").list() else panic("the heading is {heading}")
       expect unseen.swap_remove(term)
 
-      meant = played.puzzle.party.tree.chairs_where(other => said[other] == term)
+      meant = played.current.puzzle.party.tree.chairs_where(other => said[other] == term)
       expect chairs_marked(grid, '*') == meant and chairs_marked(grid, '@') == [chair]
       expect read_chairs(ending.trim_prefix(if is_inward { " to " } else { " could mean " }))
         == meant
@@ -158,8 +159,8 @@ fn expect_whole_note(played: Game, pages: [Grid]) {
 test "no note is cut short, however many guesses or lit chairs it lists" {
   var played = fresh_game(each(1, 29), each(Level.all))
   size = each(smallest_window(played), (80, 24))
-  everyone = played.puzzle.party.guests.map(guest => guest.name.first_bytes(1)).join("")
-  for _ in played.puzzle.solution {
+  everyone = played.current.puzzle.party.guests.map(guest => guest.name.first_bytes(1)).join("")
+  for _ in played.current.puzzle.solution {
     for keys in [everyone, "u", "U", ".", "/", "h", "h", "\x1b", "\t\x1b[C"] {
       pages: List<Grid> = if keys == "h" {
         turn_pages(edit played, size)
@@ -175,7 +176,7 @@ test "no note is cut short, however many guesses or lit chairs it lists" {
 // Expects every chair to show, and below them, each side's pattern.
 fn expect_whole_tree(played: Game, grid: Grid) {
   expect read_chart(grid).chairs.map(chair => chair.pattern)
-    == played.puzzle.party.tree.chairs.map(chair => chair.pattern)
+    == played.current.puzzle.party.tree.chairs.map(chair => chair.pattern)
 }
 
 // The key that seats the guest whom an answer names.
@@ -284,7 +285,7 @@ test "with Crow or Omaha in a pair, the longest notes leave the tree and its pat
       _ = reader.seat(edit seated, guest, solution[guest])
     }
 
-    grid = press(edit seated, keys_to_reach(press(edit seated, ""), played.cursor), size)
+    grid = press(edit seated, keys_to_reach(press(edit seated, ""), played.current.cursor), size)
     expect_whole_note(seated, [grid])
     expect grid.any(row => text_of(row).contains("{reader.guests[clue.subject].name} is my"))
     _ = press(edit played, "\t")

@@ -77,13 +77,13 @@ fn action_for(played: Game, key: Key) -> Action? {
     :char('?') => :toggle_help
     :char('u') => :undo
     :char('U') => :redo
-    :char('n') => :leave(:start(played.level))
+    :char('n') => :leave(:start(played.current.level))
     :char('q') => :leave(:quit)
     :char('0') => :open_chooser
     :char(digit) if digit.is_digit() =>
       :leave(:start(level.numbered(try level.Number.of(try digit.to_digit(10)))))
     :char(letter) => {
-      guest = try played.puzzle.party.guests.find_where(
+      guest = try played.current.puzzle.party.guests.find_where(
         each_guest => each_guest.key() == letter.lower_ascii()
       )
       if letter == letter.lower_ascii() { :seat(guest) } else { :pencil(guest) }

@@ -54,7 +54,7 @@ test "a digit goes to a level, and asks first if there's work to lose" {
 
 test "every guest has a key, and every remark can be read at 80 by 24" {
   var played = Game.new(random.new(each(0..3)), each(level.Level.all))
-  told = copy played.puzzle.party
+  told = copy played.current.puzzle.party
   for id, guest in told.guests { expect action_for(played, :char(guest.key())) == :seat(id) }
   for remark in told.remarks {
     (speaker, subject) = (told.guests[remark.speaker], told.guests[remark.subject])
@@ -116,7 +116,7 @@ test "hints lead through every level at 80 by 24, and show in full below the tre
 
     :answer(given) = played.message else panic("the second h gives the answer")
     found = given.deduction() else panic("there are no mistakes")
-    _ = type_keys(edit played, "{played.puzzle.party.guests[found.guest].key()}")
+    _ = type_keys(edit played, "{played.current.puzzle.party.guests[found.guest].key()}")
   }
 }
 
@@ -175,12 +175,12 @@ test "no one key loses work: the seating stays, or u or U brings it back" {
   byte = u8(each(0..128))
   if byte is 3 | 26 { return }
   _ = type_keys(edit played, "{Char(byte)}".repeat(if byte is 'q' | 'n' { 2 } else { 1 }))
-  expect not played.has_quit and played.puzzle == before.puzzle
-  if played.board != before.board {
+  expect not played.has_quit and played.current.puzzle == before.current.puzzle
+  if played.current.board != before.current.board {
     _ = type_keys(edit played, if byte == 'u' { "U" } else { "u" })
   }
 
-  expect played.board == before.board
+  expect played.current.board == before.current.board
 }
 
 test "the other arrows move, and Backspace and Delete clear" {
@@ -192,11 +192,11 @@ test "the other arrows move, and Backspace and Delete clear" {
 }
 
 test "n gives a fresh puzzle of the same level each time" {
-  var played = sample_game(), parties = List.filled(1, played.puzzle.party)
+  var played = sample_game(), parties = List.filled(1, played.current.puzzle.party)
   for _ in 0..3 {
     expect type_keys(edit played, "n").contains("Level 5 of 8")
-    expect not parties.has(played.puzzle.party)
-    parties.push(played.puzzle.party)
+    expect not parties.has(played.current.puzzle.party)
+    parties.push(played.current.puzzle.party)
   }
 }
 
@@ -221,7 +221,9 @@ test "no key changes or abandons work that isn't on the screen" (
     before = played
     is_in_sight = type_keys(edit played, "", (columns, rows)).contains(" seated ")
     _ = type_keys(edit played, "bdDxuUhnq10?\r\r\r"[choice % 15..][..1], (columns, rows))
-    if played.has_quit or played.puzzle != before.puzzle or played.board != before.board {
+    if played.has_quit
+        or played.current.puzzle != before.current.puzzle
+        or played.current.board != before.current.board {
       expect is_in_sight
     }
   }
@@ -231,7 +233,7 @@ test "a small window still has the help, and lets go of a puzzle that has no wor
   var played = sample_game()
   expect type_keys(edit played, "?", (59, 24)).contains("A caution")
   _ = type_keys(edit played, "?1q", (59, 24))
-  expect played.level == :household and played.has_quit
+  expect played.current.level == :household and played.has_quit
 }
 
 test "a stray letter after a win leaves the toast up" {
@@ -284,26 +286,29 @@ const editing_keys =
 test "u and U step along the trees that the student has made, and only a change drops any" (
   seed: u32,
 ) {
-  var played = sample_game(), rng = random.new(seed), trees = List.filled(1, played.board), at = 1
+  var played = sample_game()
+  var rng = random.new(seed)
+  var trees = List.filled(1, played.current.board)
+  var at = 1
   _ = type_keys(edit played, "b")
-  trees.push(played.board)
+  trees.push(played.current.board)
   choices = editing_keys.split('|').list()
   for _ in 0..100 {
     keys = choices[rng.below(choices.size)]
     before = played
     _ = type_keys(edit played, keys)
-    expect not played.has_quit and played.puzzle == before.puzzle
+    expect not played.has_quit and played.current.puzzle == before.current.puzzle
     if keys == "u" {
       at = max(at - 1, 0)
     } else if keys == "U" {
       at = min(at + 1, trees.size - 1)
-    } else if played.board != before.board {
+    } else if played.current.board != before.current.board {
       at += 1
       trees.truncate(at)
-      trees.push(played.board)
+      trees.push(played.current.board)
     }
 
-    expect played.board == trees[at]
+    expect played.current.board == trees[at]
   }
 }
 
