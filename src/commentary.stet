@@ -43,6 +43,14 @@ pub fn note(played: Game, message: Message) -> Note {
       heading: if departure is :quit { "Quit?" } else { "Start another puzzle?" },
       body: "{what_is_lost(played)} Press Enter to go ahead, or Esc to stay.",
     }
+    :returned => Note {
+      heading: "Back to the puzzle that you left",
+      body: "It's unsolved, and just as you left it. < returns to the other one.",
+    }
+    :nothing_kept => Note {
+      heading: "Nothing to go back to",
+      body: "You haven't left a puzzle yet. Once you have, < brings it back.",
+    }
     :misseated => Note {
       heading: "Everyone has a chair, but there's muttering",
       body: "A remark that's marked ✗ isn't true of this seating. Press h to see why.",

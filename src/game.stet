@@ -41,6 +41,7 @@ pub type Action =
   | pick(Pattern)
   | close_chooser
   | leave(Departure)
+  | go_back
   | confirm
   | dismiss
 
@@ -55,12 +56,15 @@ pub type Message =
   | undone(Change)
   | redone(Change)
   | confirming(Departure)
+  | returned  // To a puzzle that isn't solved.
+  | nothing_kept
   | misseated  // Everyone has a chair, but it isn't the solution.
   | solved
 
 pub type Game {
   rng: Rng,
   pub readonly current: Attempt,
+  pub readonly kept: Attempt? = none,  // The puzzle that the student last left.
   pub readonly light: Light? = none,
   pub readonly message: Message = :welcome,
   pub readonly hint_page: Size = 0,  // Counted from 0, within the nudge or the answer.
@@ -202,7 +206,9 @@ pub fn Game.act(edit self, action: Action) {
 
   // Any other action withdraws the question, so that a later Enter can't answer it by accident.
   asked = if @message is :confirming(departure) { some(departure) } else { none }
-  if @message is :confirming(_) | :unsuitable(_, _) | :occupied(_) { @message = :usual }
+  if @message is :confirming(_) | :unsuitable(_, _) | :occupied(_) | :returned | :nothing_kept {
+    @message = :usual
+  }
 
   // A u that's held past the blank tree leaves up the note about U.
   if @message is :undone(_) | :redone(_) and action is not :undo | :redo { @message = :usual }
@@ -237,6 +243,7 @@ pub fn Game.act(edit self, action: Action) {
       @chooser = none
       if @has_work_to_lose() { @message = :confirming(departure) } else { @leave(departure) }
     }
+    :go_back => @go_back()
     :confirm => if asked is some(departure) {
       @leave(departure)
     } else if @is_solved() {
@@ -345,7 +352,21 @@ pub fn Game.has_work_to_lose(self) -> Bool { @current.has_unfinished_work() }
 fn Game.leave(edit self, departure: Departure) {
   match departure {
     :quit => @has_quit = true
-    :start(wanted) => self = Game.new(@rng, wanted, @current.choice)
-    :choose(chosen) => self = Game.new(@rng, @current.level, chosen)
+    :start(wanted) => @switch_to(Attempt.new(edit @rng, wanted, @current.choice))
+    :choose(chosen) => @switch_to(Attempt.new(edit @rng, @current.level, chosen))
   }
+}
+
+fn Game.go_back(edit self) {
+  if @kept is some(other) {
+    @switch_to(other)
+    @message = if @is_solved() { :solved } else { :returned }
+  } else {
+    @message = :nothing_kept
+  }
+}
+
+// Keeps the puzzle that was showing, but not its hint, light or question.
+fn Game.switch_to(edit self, take next: Attempt) {
+  self = Game { rng: @rng, current: next, kept: @current }
 }

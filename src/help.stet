@@ -14,6 +14,7 @@ const key_guide: List<(Text, Text)> = [
   (", .  /", "light up other terms; light up those who'd use the term for @"),
   ("h", "get a hint, and press it again for its next page, or the answer"),
   ("n  1-8", "start a fresh puzzle; go to a level"),
+  ("<", "go back to the puzzle that you last left, and again to return"),
   ("0", "choose which patterns to practise"),
   ("Esc  q", "put the light or the hint away; quit"),
 ]

@@ -63,7 +63,8 @@ test "the help doesn't have the bride and groom speak as each other's families d
   expect lines_below("How far the terms reach").join(" ").contains("bride and groom keep their own")
 }
 
-test "the help lists the keys that undo, redo and choose" {
+test "the help lists the keys that undo, redo, go back and choose" {
   expect lines_below("Keys").has("x  u  U clear the chair; undo; redo")
+  expect lines_below("Keys").any(line => line.starts_with("<       go back to the puzzle"))
   expect lines_below("Keys").has("0       choose which patterns to practise")
 }

@@ -2,7 +2,7 @@
 import ./game { Game }
 import ./kinship { Pattern }
 import ./level { Level }
-import ./read_screen { press, read_chart, read_guests, read_note, read_remarks }
+import ./read_screen { press, read_chart, read_guests, read_note, read_remarks, shows, writing_on }
 import ./read_tree { Grid, text_of }
 import ./student { Student, chairs_marked, fresh_game, keys_to_reach, study }
 import ./textbook { shortest_path }
@@ -187,10 +187,6 @@ fn picks_on(grid: Grid) -> List<Text> {
   expect picks.map(((rank, _)) => rank).join(" ") == ["", "first", "first second"][picks.size]
   picks.map(((_, title)) => title)
 }
-
-fn shows(grid: Grid, text: Str) -> Bool { grid.any(row => text_of(row).contains(text)) }
-
-fn writing_on(grid: Grid) -> List<Text> { read_chart(grid).looks.map(look => look.writing) }
 
 // On level 1, seed 1, Bea is in chair 1, and U would put Emil in chair 2.
 fn game_with_work() -> Game {

@@ -63,6 +63,10 @@ pub fn read_chart(grid: Grid) -> SeenTree {
   seen
 }
 
+pub fn shows(grid: Grid, text: Str) -> Bool { grid.any(row => text_of(row).contains(text)) }
+
+pub fn writing_on(grid: Grid) -> List<Text> { read_chart(grid).looks.map(look => look.writing) }
+
 // `pattern` is none for one who is only listed among the "Guests".
 pub data SeenGuest { name: Text, sex: Sex, pattern: Pattern?, is_struck_out: Bool, color: Color }
 

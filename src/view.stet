@@ -46,7 +46,7 @@ fn handle_keys(edit played: Game, columns: Int, rows: Int) {
 
 // A window that's too small doesn't show the tree, the chooser or a question about leaving.
 fn is_safe_unseen(played: Game, action: Action) -> Bool {
-  action is :toggle_help
+  action is :toggle_help | :go_back
     or (action is :leave(:quit | :start(_)) | :confirm and not played.has_work_to_lose())
 }
 
@@ -78,6 +78,7 @@ fn action_for(played: Game, key: Key) -> Action? {
     :char('u') => :undo
     :char('U') => :redo
     :char('n') => :leave(:start(played.current.level))
+    :char('<') => :go_back
     :char('q') => :leave(:quit)
     :char('0') => :open_chooser
     :char(digit) if digit.is_digit() =>

@@ -1,0 +1,142 @@
+// Going back to the puzzle that was last left, as it's seen on the screen.
+import ./read_screen {
+  press, read_chart, read_guests, read_note, read_remarks, rules, shows, writing_on,
+}
+import ./read_tree { Grid }
+import ./student { chairs_marked, fresh_game }
+
+const right = "\x1b[C"
+const back_heading = "Back to the puzzle that you left"
+
+// These win level 1, seed 1.
+const winning_keys = "b{right}e{right}w{right}r{right}o"
+
+fn guests_on(grid: Grid) -> Text {
+  read_guests(grid).map(guest => guest.name).sorted().join(" ")
+}
+
+// The tree, the guests and the remarks.
+fn above_note(grid: Grid) -> Grid {
+  copy grid[..rules(grid).last() else panic("there's no note")]
+}
+
+test "< says so if no puzzle has been left, and then swaps the two" {
+  var played = fresh_game(1, :iroquois)
+  first = press(edit played, "")
+  refused = press(edit played, "<")
+  expect read_note(refused).heading == "Nothing to go back to"
+  expect above_note(refused) == above_note(first)
+
+  second = press(edit played, "3")
+  expect shows(second, "side: Hawaiian") and read_guests(second).size == 8
+
+  back = press(edit played, "<")
+  expect above_note(back) == above_note(first) and shows(back, "Level 5 of 8")
+  expect read_chart(back).chairs.size == 12 and read_remarks(back).size == 8
+  remark = read_remarks(back)[0]
+  expect remark.speaker == "Dora" and remark.subject == "Tom" and remark.term == "husband"
+  expect read_note(back).heading == back_heading
+  expect read_note(back).body.ends_with("< returns to the other one.")
+  expect above_note(press(edit played, "<")) == above_note(second)
+}
+
+test "the notes about going back last until the next key" {
+  var played = fresh_game(1, :household)
+  expect read_note(press(edit played, each("<", "n<") + right)).heading.starts_with("Chair 2: ")
+}
+
+test "a solved puzzle comes back with its toast, and can't be changed" {
+  var played = fresh_game(1, :household)
+  won = press(edit played, winning_keys)
+  next = press(edit played, each("", "\x1b", "<", " ") + "\r")
+  expect shows(next, "Level 2 of 8 · 0 of")
+    and guests_on(next) == "Bo Ines Kofi Luis Rosa Wren Yara"
+
+  expect press(edit played, "<") == won and read_note(won).heading == "♥ Everyone is seated! ♥"
+  expect read_remarks(won).map(remark => remark.mark) == ['✓', '✓', '✓']
+  expect press(edit played, "x") == won and press(edit played, "u") == won
+  expect above_note(press(edit played, "<")) == above_note(next)
+}
+
+test "each puzzle keeps its own seats, guesses, cursor, undo and redo" {
+  var played = fresh_game(1, :household)
+  asked = press(edit played, "b{right}{right}W\x1b[Deun")
+  expect read_note(asked).heading == "Start another puzzle?"
+  _ = press(edit played, "\rt")
+
+  back = press(edit played, "<")
+  expect writing_on(back) == ["Bea", "", "w", "", ""] and read_chart(back).looks[1].has_cursor
+  expect writing_on(press(edit played, "U")) == ["Bea", "Emil", "w", "", ""]
+  expect writing_on(press(edit played, "<")) == ["Tom", "", "", "", ""]
+  expect writing_on(press(edit played, "u")) == ["", "", "", "", ""]
+  expect writing_on(press(edit played, "<")) == ["Bea", "Emil", "w", "", ""]
+  expect writing_on(press(edit played, "uuu")) == ["", "", "", "", ""]
+}
+
+test "going back neither replays nor skips a fresh puzzle" {
+  var played = fresh_game(1, :household), straight = fresh_game(1, :household)
+  expect guests_on(press(edit played, "n")) == "Dora Emil Mei Omar Tom"
+  third = press(edit played, "<n")
+  expect guests_on(third) == "Emil Fay Gia Mei Zack" and third == press(edit straight, "nn")
+  expect guests_on(press(edit played, "<")) == "Bea Emil Olga Ravi Walt"
+}
+
+test "n and Enter go on from the level that's showing" {
+  var played = fresh_game(1, :household)
+  expect shows(press(edit played, "{winning_keys}5<\r"), "Level 2 of 8")
+  expect shows(press(edit played, "<n"), "Level 1 of 8 · 0 of")
+}
+
+test "the chosen remark comes back, but a light or a hint doesn't" {
+  var played = fresh_game(1, :iroquois)
+  unlit = press(edit played, "\t\t")
+  expect chairs_marked(press(edit played, " "), '@') == [0]
+  back = press(edit played, "3<")
+  expect read_remarks(back)[2].is_selected and above_note(back) == above_note(unlit)
+  expect read_chart(back).looks.all(look => look.mark is none)
+
+  nudge = press(edit played, "h")
+  expect shows(nudge, "(h for the answer)")
+  expect read_note(press(edit played, "<<")).heading == back_heading
+  expect press(edit played, "h") == nudge
+}
+
+test "a question doesn't come back, or carry over to the other puzzle" {
+  var played = fresh_game(1, :household)
+  _ = press(edit played, "n<b" + each("q", "n", "05\r") + each("<", "<<"))
+  before = played
+  expect read_note(press(edit played, "")).heading == back_heading
+  _ = press(edit played, "\r")
+  expect not played.has_quit and played.current == before.current
+}
+
+test "< works in a window that's too small, since the other tree may fit" {
+  var played = fresh_game(1, :mingling)
+  expect shows(press(edit played, "", (60, 20)), "78 columns")
+  small = press(edit played, "1", (60, 20))
+  expect shows(small, "Level 1 of 8")
+  expect shows(press(edit played, "<", (60, 20)), "78 columns")
+  back = press(edit played, "<", (60, 20))
+  expect shows(back, "Level 1 of 8") and guests_on(back) == guests_on(small)
+}
+
+test "< does nothing in the help or the chooser" {
+  var played = fresh_game(1, :household)
+  _ = press(edit played, "n")
+  for opener in ["?", "0"] {
+    open = press(edit played, opener)
+    _ = press(edit played, "<", each((80, 24), (59, 24)))
+    expect press(edit played, "") == open
+    expect guests_on(press(edit played, "\x1b")) == "Dora Emil Mei Omar Tom"
+  }
+}
+
+test "a puzzle comes back with its own choice of patterns, and n goes on in that" {
+  var played = fresh_game(1, :hawaiian)
+  _ = press(edit played, "05\r")
+  for (keys, is_crow) in [("<", false), ("<", true), ("<n", false), ("05\r<<n", true)] {
+    grid = press(edit played, keys)
+    expect shows(grid, "Chosen: Crow") == is_crow
+    expect shows(grid, if is_crow { "side: Crow" } else { "side: Hawaiian" })
+  }
+}
