@@ -1,7 +1,7 @@
 // What the game says to the student, below the remarks.
 import ./attempt { Attempt, Change }
 import ./family
-import ./game { Game, Message }
+import ./game { Departure, Game, Message }
 import ./glossary
 import ./hint_text
 import ./introduction
@@ -41,7 +41,7 @@ pub fn note(played: Game, message: Message) -> Note {
     }
     :confirming(departure) => Note {
       heading: if departure is :quit { "Quit?" } else { "Start another puzzle?" },
-      body: "{what_is_lost(played)} Press Enter to go ahead, or Esc to stay.",
+      body: "{what_is_at_stake(played, departure)} Press Enter to go ahead, or Esc to stay.",
     }
     :returned => Note {
       heading: "Back to the puzzle that you left",
@@ -94,12 +94,25 @@ fn describe_change(told: Party, change: Change) -> Text {
   }
 }
 
-fn what_is_lost(played: Game) -> Text {
-  if played.current.can_redo() {
-    "This seating will be lost, with all that U could put back."
-  } else {
-    "This seating will be lost."
+// Says what leaving would do to the unfinished work in each puzzle.
+fn what_is_at_stake(played: Game, departure: Departure) -> Text {
+  var sentences = List<Text>()
+  if played.current.has_unfinished_work() {
+    sentences.push(fate_of_seating(departure, played.current.can_redo()))
   }
+
+  if played.has_kept_work() {
+    sentences.push("Your unfinished work on the puzzle that you last left will be lost.")
+  }
+
+  sentences.join(" ")
+}
+
+table fate_of_seating(departure: Departure, can_redo: Bool) -> Text {
+  :quit | true  => "This seating will be lost, with all that U could put back."
+  :quit | false => "This seating will be lost."
+  _     | true  => "< will bring this seating back, with all that U could put back."
+  _     | false => "< will bring this seating back."
 }
 
 fn about_remark(current: Attempt, remark: Remark) -> Text {

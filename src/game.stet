@@ -168,7 +168,7 @@ pub fn Game.act(edit self, action: Action) {
 
   // The choice only changes when the student asks for another, and that stays on the same level.
   spec departure_taken = match (action, before.message) {
-    (:leave(departure), _) if not before.has_work_to_lose() => some(departure)
+    (:leave(departure), _) if not before.asks_before_leaving() => some(departure)
     (:confirm, :confirming(departure)) => some(departure)
     else => none
   }
@@ -239,15 +239,12 @@ pub fn Game.act(edit self, action: Action) {
       open.refused = if open.draft.toggle(pattern) { none } else { pattern }
     }
     :close_chooser => @chooser = none
-    :leave(departure) => {
-      @chooser = none
-      if @has_work_to_lose() { @message = :confirming(departure) } else { @leave(departure) }
-    }
+    :leave(departure) => @ask_or_leave(departure)
     :go_back => @go_back()
     :confirm => if asked is some(departure) {
       @leave(departure)
     } else if @is_solved() {
-      @leave(:start(@current.level.next()))
+      @ask_or_leave(:start(@current.level.next()))
     }
     :dismiss => @set_light(none)
   }
@@ -347,7 +344,15 @@ fn Game.hint(edit self, page_count: Size) {
 
 pub fn Game.is_hinting(self) -> Bool { @message is :nudge(_) | :answer(_) }
 
-pub fn Game.has_work_to_lose(self) -> Bool { @current.has_unfinished_work() }
+// Any way of leaving drops the kept puzzle.
+pub fn Game.has_kept_work(self) -> Bool { @kept is some(other) and other.has_unfinished_work() }
+
+pub fn Game.asks_before_leaving(self) -> Bool { @current.has_unfinished_work() or @has_kept_work() }
+
+fn Game.ask_or_leave(edit self, departure: Departure) {
+  @chooser = none
+  if @asks_before_leaving() { @message = :confirming(departure) } else { @leave(departure) }
+}
 
 fn Game.leave(edit self, departure: Departure) {
   match departure {

@@ -1,4 +1,6 @@
 // Going back to the puzzle that was last left, as it's seen on the screen.
+import random
+import ./game { Game }
 import ./read_screen {
   press, read_chart, read_guests, read_note, read_remarks, rules, shows, writing_on,
 }
@@ -138,5 +140,80 @@ test "a puzzle comes back with its own choice of patterns, and n goes on in that
     grid = press(edit played, keys)
     expect shows(grid, "Chosen: Crow") == is_crow
     expect shows(grid, if is_crow { "side: Crow" } else { "side: Hawaiian" })
+  }
+}
+
+const go_ahead = "Press Enter to go ahead, or Esc to stay."
+const kept_is_lost = "Your unfinished work on the puzzle that you last left will be lost."
+
+test "the question only says that a seating will be lost if < won't bring it back" {
+  var played = fresh_game(1, :household)
+  (keys, fate) = each(
+    ("b" + each("n", "2", "05\r"), "< will bring this seating back."),
+    ("bq", "This seating will be lost."),
+    ("bn\rtn", "< will bring this seating back. {kept_is_lost}"),
+    ("bn\rtq", "This seating will be lost. {kept_is_lost}"),
+  )
+  expect read_note(press(edit played, keys)).body == "{fate} {go_ahead}"
+}
+
+test "a blank tree asks before it drops the kept puzzle's work, even work that's been undone" {
+  var played = fresh_game(1, :household)
+  _ = press(edit played, each("bn\r", "bun\r", "n<b<"))
+  expect read_note(press(edit played, each("n", "3", "q", "05\r"))).body
+    == "{kept_is_lost} {go_ahead}"
+  expect writing_on(press(edit played, "\x1b<U")) == ["Bea", "", "", "", ""]
+}
+
+test "Enter after a win asks too, and then the solved puzzle is the one that's kept" {
+  var played = fresh_game(1, :household)
+  won = press(edit played, "{winning_keys}n<")
+  _ = press(edit played, "<t<")
+  expect read_note(press(edit played, "\r")).body == "{kept_is_lost} {go_ahead}"
+  expect shows(press(edit played, "\r"), "Level 2 of 8")
+  expect press(edit played, "<") == won
+}
+
+test "a kept puzzle that's blank or solved is dropped without a question" {
+  var played = fresh_game(1, :household)
+  expect shows(press(edit played, each("", winning_keys) + "n3"), "Level 3 of 8")
+}
+
+test "a small window doesn't let go of the kept puzzle's work" {
+  var played = fresh_game(1, :household)
+  _ = press(edit played, "bn\r" + each("", "n"))
+  _ = press(edit played, each("q", "n", "2") + "\r", (59, 24))
+  expect not played.has_quit and writing_on(press(edit played, "<")) == ["Bea", "", "", "", ""]
+}
+
+// The trees that u and U lead through, and the screen that a puzzle was left on.
+data Work { screen: Grid, undone: List<List<Text>>, redone: List<List<Text>> }
+
+fn trees_after(take played: Game, key: Str) -> List<List<Text>> {
+  var trees = List.filled(1, writing_on(press(edit played, "")))
+  loop {
+    next = writing_on(press(edit played, key))
+    if next == trees.last() { return trees }
+    trees.push(next)
+  }
+}
+
+fn work_in(take played: Game) -> Work {
+  screen = above_note(press(edit played, "\x1b"))
+  Work { screen, undone: trees_after(played, "u"), redone: trees_after(played, "U") }
+}
+
+const playing_keys = "b|e|m|o|t|w|E|M|O|T|x|u|u|U|\x1b[C|\x1b[B|\t| |h|hh|q|n|<|<|<|n\r|2\r|01\r\r"
+
+test "whatever is done in between, < brings back the work that was left" (seed: u32) {
+  var played = fresh_game(seed, :household), rng = random.new(seed)
+  var left: Work? = none
+  choices = playing_keys.split('|').list()
+  for _ in 0..40 {
+    (keys, before) = (choices[rng.below(choices.size)], played)
+    _ = press(edit played, keys)
+    if keys == "<" { expect work_in(played) == (left else work_in(before)) }
+    if played.has_quit { return }
+    if played.current.puzzle != before.current.puzzle { left = work_in(before) }
   }
 }

@@ -208,7 +208,8 @@ test "the chooser asks before it loses work, and Esc at the question changes not
   expect sides(chosen) == [:crow, :crow] and shown_choice(chosen) == "Crow"
 
   expect picks_on(press(edit played, "0")) == ["Crow"]
-  usual = press(edit played, "5\r3")
+  expect shows(press(edit played, "5\r"), "on the puzzle that you last left will be lost")
+  usual = press(edit played, "\r3")
   expect sides(usual) == [:hawaiian, :hawaiian] and read_guests(usual).size == 8
   expect shown_choice(usual) is none
 }

@@ -173,6 +173,15 @@ test "no note is cut short, however many guesses or lit chairs it lists" {
   }
 }
 
+test "the longest question about leaving fits below the tree in the smallest window" {
+  var played = fresh_game(29, :mingling)
+  guesses = "ABCDEFGIJKLMOPRSTVWYZ"
+  _ = press(edit played, "1{guesses}<{guesses}u")
+  question = press(edit played, each("n", "q"), (60, 20))
+  expect read_note(question).body.contains("U could put back. Your unfinished work")
+  expect_whole_note(played, [question])
+}
+
 // Expects every chair to show, and below them, each side's pattern.
 fn expect_whole_tree(played: Game, grid: Grid) {
   expect read_chart(grid).chairs.map(chair => chair.pattern)

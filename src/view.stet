@@ -47,7 +47,7 @@ fn handle_keys(edit played: Game, columns: Int, rows: Int) {
 // A window that's too small doesn't show the tree, the chooser or a question about leaving.
 fn is_safe_unseen(played: Game, action: Action) -> Bool {
   action is :toggle_help | :go_back
-    or (action is :leave(:quit | :start(_)) | :confirm and not played.has_work_to_lose())
+    or (action is :leave(:quit | :start(_)) | :confirm and not played.asks_before_leaving())
 }
 
 fn chooser_action_for(open: Chooser, key: Key) -> Action? {

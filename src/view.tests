@@ -48,7 +48,7 @@ test "a whole game, from the keyboard" {
 
 test "a digit goes to a level, and asks first if there's work to lose" {
   expect screen_after("3").contains("Level 3 of 8")
-  expect screen_after("b3").contains("This seating will be lost")
+  expect screen_after("b3").contains("< will bring this seating back")
   expect screen_after("b3\r").contains("Level 3 of 8")
 }
 
@@ -319,7 +319,7 @@ test "a small window neither redoes undone work nor lets go of it" {
   expect not played.has_quit and writing_after(edit played, "U") == ["Bea", "", "", "", ""]
 }
 
-test "leaving a blank tree says that undone work will be lost, and then it is" {
+test "leaving a blank tree asks about undone work, and the next puzzle has none to redo" {
   var played = after_three_changes()
   expect type_keys(edit played, "uuu" + each("q", "n", "2")).contains("all that U could put back")
   expect writing_after(edit played, "\x1bn\rU") == ["", "", "", "", ""]
