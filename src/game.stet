@@ -75,7 +75,9 @@ pub type Game {
   // The toast only shows for a seating that has won.
   claim if @message is :solved { @current.board.solves(@current.puzzle) }
   // After a win, the game has no more advice about the seating, since none could be followed.
-  claim if @current.board.solves(@current.puzzle) { @message is :solved | :usual | :welcome }
+  claim if @current.board.solves(@current.puzzle) {
+    @message is :solved | :usual | :welcome | :confirming(_) | :nothing_kept
+  }
   // The hint that's showing is the one for the seating as it stands.
   claim if @message is :nudge(given) | :answer(given) {
     given == hint.find(@current.puzzle.party, @current.board.seats)
@@ -100,6 +102,11 @@ spec fn Game.is_same_puzzle(self, before: Game) -> Bool {
   @current.puzzle == before.current.puzzle and @has_quit == before.has_quit
 }
 
+// Something is written on an unsolved tree, or could be put back.
+spec fn is_worth_keeping(work: Attempt) -> Bool {
+  (not work.board.is_blank() or work.future.size > 0) and not work.is_solved()
+}
+
 spec fn Game.is_untouched(self, before: Game) -> Bool {
   @is_same_puzzle(before)
     and @current.board == before.current.board
@@ -116,16 +123,55 @@ spec fn is_one_change_apart(earlier: Game, change: Change, later: Game) -> Bool 
       == later.current.future + [Revision { change, board: later.current.board }]
 }
 
+spec fn departure_asked_for(before: Game, action: Action) -> Departure? {
+  match (action, before.message) {
+    (:leave(departure), _) | (:confirm, :confirming(departure)) => departure
+    (:confirm, _) if before.is_solved() => :start(before.current.level.next())
+    else => none
+  }
+}
+
 pub fn Game.act(edit self, action: Action) {
   spec before = old self
   spec is_agreed = action is :confirm and before.message is :confirming(_)
+  spec asked_for = departure_asked_for(before, action)
+  spec departure_taken = if is_agreed or not before.asks_before_leaving() {
+    asked_for
+  } else {
+    none
+  }
 
-  // Unfinished work is only left behind by two actions in a row: one to leave, and one to confirm.
-  spec has_work = not before.current.board.is_blank() or before.current.future.size > 0
-  claim if has_work and not before.is_solved() and not is_agreed { @is_same_puzzle(before) }
+  // Unfinished work, in either puzzle, is only left behind by two actions in a row: one to leave,
+  // and one to confirm. Going back only swaps the two.
+  spec has_work =
+    is_worth_keeping(before.current) or (before.kept is some(other) and is_worth_keeping(other))
+  claim if has_work and not is_agreed and action is not :go_back {
+    @is_same_puzzle(before) and @kept == before.kept
+  }
 
   claim if @message is :confirming(departure) {
-    action == :leave(departure) and @is_untouched(before)
+    asked_for == departure and not is_agreed and @is_untouched(before)
+  }
+
+  // A puzzle is kept just as it was left, and nothing that's done to the other one changes it.
+  spec is_going_back = action is :go_back and before.kept is not none
+  claim if is_going_back or departure_taken is some(:start(_) | :choose(_)) {
+    @kept == before.current
+  } else {
+    @kept == before.kept
+  }
+
+  // Going back shows just what was kept, with no question, and uses up none of the fresh puzzles.
+  claim if action is :go_back {
+    @has_quit == before.has_quit
+      and identical(@rng, before.rng)
+      and if before.kept is some(other) {
+        @current == other
+          and @light is none
+          and @message == if other.is_solved() { :solved } else { :returned }
+      } else {
+        @current == before.current and @message is :nothing_kept
+      }
   }
 
   // Each change to the tree is recorded, and ends what can be redone.
@@ -158,7 +204,14 @@ pub fn Game.act(edit self, action: Action) {
   }
 
   // Nothing else changes it, so a hint never seats anyone.
-  claim if action is not :seat(_) | :pencil(_) | :clear | :undo | :redo | :leave(_) | :confirm {
+  claim if action is not :seat(_)
+      | :pencil(_)
+      | :clear
+      | :undo
+      | :redo
+      | :leave(_)
+      | :go_back
+      | :confirm {
     @is_untouched(before)
   }
 
@@ -166,19 +219,14 @@ pub fn Game.act(edit self, action: Action) {
     @is_untouched(before) or @has_quit or @current.board.is_blank()
   }
 
-  // The choice only changes when the student asks for another, and that stays on the same level.
-  spec departure_taken = match (action, before.message) {
-    (:leave(departure), _) if not before.asks_before_leaving() => some(departure)
-    (:confirm, :confirming(departure)) => some(departure)
-    else => none
-  }
-
+  // Going back aside, the choice only changes when the student asks for another, and that stays on
+  // the same level.
   claim if departure_taken is some(:choose(chosen)) {
     @current.choice == chosen
       and @current.level == before.current.level
       and @current.board.is_blank()
   } else {
-    @current.choice == before.current.choice
+    is_going_back or @current.choice == before.current.choice
   }
 
   // A guess never seats anyone either, or makes them stand.
@@ -373,5 +421,5 @@ fn Game.go_back(edit self) {
 
 // Keeps the puzzle that was showing, but not its hint, light or question.
 fn Game.switch_to(edit self, take next: Attempt) {
-  self = Game { rng: @rng, current: next, kept: @current }
+  self = Game { rng: @rng, current: next, kept: @current, has_quit: @has_quit }
 }
