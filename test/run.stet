@@ -1,6 +1,6 @@
 // Types into the built program, PROGRAM, on a terminal of its own, and checks what it draws.
-// It plays the largest level from its hints, without a choice of patterns and then with one. Whole
-// screens are tested with a ui.Session.
+// It plays the largest level from its hints, without a choice of patterns and then with one, and
+// goes back and forth between the two. Whole screens are tested with a ui.Session.
 import exec
 import net
 import settings
@@ -50,6 +50,12 @@ fn main() {
   wait_for(terminal, edit screen, "Chosen: Crow, Omaha")
   wait_for(terminal, edit screen, "groom's side: Omaha")
   follow_hints(terminal, edit screen)
+
+  // The first puzzle has no choice to show, so its keys start the bottom row.
+  terminal.add("<".bytes)
+  wait_for(terminal, edit screen, "\n ? help  Enter next")
+  terminal.add("<".bytes)
+  wait_for(terminal, edit screen, "Chosen: Crow, Omaha")
   terminal.add("q".bytes)
 
   // Read to the end, since it can't end while the terminal's buffer is full.
