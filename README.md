@@ -27,6 +27,7 @@ Any level fits a terminal of 80 by 24, and the tree grows with the window.
 | `,` `.` and `/` | Light up other terms; light up those who would use the term for this chair |
 | `h` | Get a hint, and again for its next page, or its answer |
 | `n`, `1` to `8` | Start a fresh puzzle; go to a level |
+| `<` | Go back to the puzzle that you last left, with its work and its choice of patterns; again to return |
 | `0` | Choose which patterns to practise |
 | `?`, Esc, `q` | Help; put the light or hint away; quit |
 
@@ -34,15 +35,16 @@ Any level fits a terminal of 80 by 24, and the tree grows with the window.
 The proofs are about the puzzle and the state of play, and stop short of the words, the drawing and the keys. They take as given the program's own account of who calls whom what, and of which chairs suit a guest. They don't rule out a panic.
 - Every puzzle has a seating in which each remark is true, no other seating fits, and every guest is mentioned. (Each one is checked as it's made, and the check is proved sufficient.)
 - While a choice is in force, a family on its own speaks the first pick. With two families, the bride speaks it and the groom doesn't, and if there's a second pick, he speaks that and no other pattern is on the tree. That each of their relatives speaks as they do is only tested.
-- A choice has two patterns at most, and no repeat. It only changes when the student asks for a puzzle with another, and confirms if there's work to lose, and that stays on the same level. Opening the chooser, picking and closing it leave the puzzle, the tree and what can be redone alone. That the chooser ignores the other keys is only tested.
+- A choice has two patterns at most, and no repeat. It only changes when the student asks for a puzzle with another, and confirms if there's unfinished work, and that stays on the same level; or when they go back to a puzzle that had another. Opening the chooser, picking and closing it leave the puzzle, the tree and what can be redone alone. That the chooser ignores the other keys is only tested.
 - Whatever mistakes are on the tree, a hint has three steps at most, and none of them leaves out a guest's true chair. It only sends a guest to their true chair, and only moves one who is in a wrong one.
 - A hint that two seats clash doubts the two guests of a remark that's false as seated, and at least one of them is wrongly seated. Any other hint either doubts a seat or builds on it, and never builds on a wrong one. A hint is worked out from the party and the seats alone, is always about the tree as it stands, and neither a hint nor a pencilled guess seats anyone.
 - A hint's answer only comes after the nudge's last page. Counting the pages that a window needs is only tested.
 - The chairs chosen for the light are exactly those that have its term.
 - Two guests never share a chair, nobody is in a chair that doesn't suit them, and until the puzzle is solved, a guest can be put in the cursor's chair if it does. Moving the cursor is only tested.
 - A full seating wins exactly when it fits every remark. The toast is only given for a win, and the muttering only when a remark is false. After a win, there are no more hints or refusals.
-- Unfinished work, including work that can be redone, is only left by asking to leave and then confirming, with no action in between. (Ctrl-C is outside this.)
-- Until the puzzle is solved, undo takes back each change in turn, as far as the blank tree, and redo puts each back exactly. Only a new change, or leaving the puzzle, ends what can be redone. That the note names the right change is only tested.
+- Unfinished work, in this puzzle or the kept one and including work that can be redone, is only left by asking to leave and then confirming, with no action in between, or by going back, which swaps the two. (Ctrl-C is outside this.) That the question says truly what would be lost is only tested.
+- Starting another puzzle or going back keeps the one that was showing, and nothing else changes what's kept. Going back shows exactly that: its level, choice, party, seats, guesses, cursor, chosen remark, undo and redo. It has the toast if it's solved, and never a hint, a light or a question. It uses up none of a seed's fresh puzzles. That the help and the chooser ignore `<`, and that a small window doesn't, is only tested.
+- Until the puzzle is solved, undo takes back each change in turn, as far as the blank tree, and redo puts each back exactly. Only a new change ends what can be redone, for as long as the puzzle is showing or kept. That the note names the right change is only tested.
 - Within a pattern, the words for parents, children, siblings, aunts, uncles and cousins agree from both ends: if she calls him "father", he calls her his child and never his niece. Finding how two chairs are related is only tested.
 - Crow and Omaha never say "cousin", and are Iroquois wherever it doesn't. Which words they use instead is only tested.
 
