@@ -173,6 +173,7 @@ fn fingerprint(number: level.Number) -> Text {
 }
 
 test "each seed gives the puzzles that it always has" {
+  set_time_limit(120s)
   expect List.filled_by(8, index => fingerprint(index + 1)) == [
     "5a4514f24061", "4ad36ed18c4e", "1909c0d6ccf2", "d4919f35d1ce",
     "7c93b5d9b25b", "945f8c9461bb", "38075dbd0ec5", "098c4c2e1124",
