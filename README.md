@@ -32,21 +32,31 @@ Any level fits a terminal of 80 by 24, and the tree grows with the window.
 | `?`, Esc, `q` | Help; put the light or hint away; quit |
 
 ## What's proved
-The proofs are about the puzzle and the state of play, and stop short of the words, the drawing and the keys. They take as given the program's own account of who calls whom what, and of which chairs suit a guest. They don't rule out a panic.
+The proofs are about the puzzle and the state of play. The words, the drawing, and which keys work in the help, the chooser or a small window are only tested. The proofs take as given the program's own account of who calls whom what, and of which chairs suit a guest. They don't rule out a panic.
+
+**Puzzles and patterns**
 - Every puzzle has a seating in which each remark is true, no other seating fits, and every guest is mentioned. (Each one is checked as it's made, and the check is proved sufficient.)
-- While a choice is in force, a family on its own speaks the first pick. With two families, the bride speaks it and the groom doesn't, and if there's a second pick, he speaks that and no other pattern is on the tree. That each of their relatives speaks as they do is only tested.
-- A choice has two patterns at most, and no repeat. It only changes when the student asks for a puzzle with another, and confirms if there's unfinished work, and that stays on the same level; or when they go back to a puzzle that had another. Opening the chooser, picking and closing it leave the puzzle, the tree and what can be redone alone. That the chooser ignores the other keys is only tested.
-- Whatever mistakes are on the tree, a hint has three steps at most, and none of them leaves out a guest's true chair. It only sends a guest to their true chair, and only moves one who is in a wrong one.
-- A hint that two seats clash doubts the two guests of a remark that's false as seated, and at least one of them is wrongly seated. Any other hint either doubts a seat or builds on it, and never builds on a wrong one. A hint is worked out from the party and the seats alone, is always about the tree as it stands, and neither a hint nor a pencilled guess seats anyone.
-- A hint's answer only comes after the nudge's last page. Counting the pages that a window needs is only tested.
-- The chairs chosen for the light are exactly those that have its term.
-- Two guests never share a chair, nobody is in a chair that doesn't suit them, and until the puzzle is solved, a guest can be put in the cursor's chair if it does. Moving the cursor is only tested.
-- A full seating wins exactly when it fits every remark. The toast is only given for a win, and the muttering only when a remark is false. After a win, there are no more hints or refusals.
-- Unfinished work, in this puzzle or the kept one and including work that can be redone, is only left by asking to leave and then confirming, with no action in between, or by going back, which swaps the two. (Ctrl-C is outside this.) That the question says truly what would be lost is only tested.
-- Starting another puzzle or going back keeps the one that was showing, and nothing else changes what's kept. Going back shows exactly that: its level, choice, party, seats, guesses, cursor, chosen remark, undo and redo. It has the toast if it's solved, and never a hint, a light or a question. It uses up none of a seed's fresh puzzles. That the help and the chooser ignore `<`, and that a small window doesn't, is only tested.
-- Until the puzzle is solved, undo takes back each change in turn, as far as the blank tree, and redo puts each back exactly. Only a new change ends what can be redone, for as long as the puzzle is showing or kept. That the note names the right change is only tested.
+- You can choose two patterns at most, with no repeat. A family on its own speaks the first. With two families, the bride speaks the first and the groom doesn't. If you chose a second, he speaks that, and no other pattern is on the tree. That each of their relatives speaks as they do is only tested.
+- Your choice only changes when you start a puzzle with another, which keeps you on the same level, or go back to a puzzle that had another. Opening the chooser, picking and closing it leave the puzzle and your work alone.
 - Within a pattern, the words for parents, children, siblings, aunts, uncles and cousins agree from both ends: if she calls him "father", he calls her his child and never his niece. Finding how two chairs are related is only tested.
-- Crow and Omaha never say "cousin", and are Iroquois wherever it doesn't. Which words they use instead is only tested.
+- Crow and Omaha never say "cousin", and otherwise use the same words as Iroquois. Which words they use in place of "cousin" is only tested.
+
+**Seating**
+- Two guests never share a chair, and nobody is in a chair that doesn't suit them. Until the puzzle is solved, you can put a guest in the cursor's chair if it suits them. Moving the cursor is only tested.
+- A full seating wins exactly when it fits every remark. The toast is only given for a win, and the game only says "there's muttering" when a remark is false. After a win, there are no more hints or complaints about a chair.
+- The light picks exactly the chairs that its term covers.
+
+**Hints**
+- A hint is worked out from just the tree, the guests, the remarks and your seats as they stand. Neither a hint nor a pencilled guess seats anyone.
+- Whatever mistakes you've made, a hint has three steps at most, and none of them rules out a guest's true chair. It only sends a guest to their true chair, and only tells you to move one who is in a wrong one.
+- If a hint says that two guests can't both be in the right chairs, a remark between them is false as they're seated, and at least one of them is in a wrong chair. Any other hint either doubts or builds on each of your seats, and never builds on a wrong one.
+- The first `h` gives a nudge, and the answer only comes after the nudge's last page. Counting the pages, and turning them one at a time, are only tested.
+
+**Your work**
+- Until the puzzle is solved, undo takes back each change in turn, as far as the blank tree, and redo puts each back exactly. Only a new change to that puzzle ends what can be redone in it. That the note names the right change is only tested.
+- Starting another puzzle or going back keeps the one that was showing, in place of any that was kept before. Nothing else changes the kept puzzle.
+- Going back shows the kept puzzle just as you left it: its level, choice of patterns, tree, guests, remarks, seats, guesses, cursor, chosen remark, undo and redo. It has the toast if it's solved, and never a hint, a light or a question. Going back uses up none of a seed's fresh puzzles.
+- If either puzzle is unsolved and has a seat, a guess or something to redo, the game asks before it quits or starts another, and only goes ahead if your next action is to confirm. A puzzle that's solved, or that you've only studied, can be dropped without a question, and Ctrl-C never asks. That the question says truly what would be lost is only tested.
 
 ## What's only tested
 src/textbook.tests is a separate account of the six patterns, and src/student.tests plays with just that and the screen. These are tested on sample puzzles from every level, unless they say more. Hints, ticks and the light are tried on fewer levels in Crow and Omaha.
