@@ -16,3 +16,21 @@ Each of these follows the ticket or NOTES.md, but could hurt a player.
 2. **Enter twice on a solved tree drops the other puzzle's work.** With `--seed 1`, solve level 1, press Enter, seat Ines, and press `<` to look at the solved tree. Its toast says "press Enter for the next level", which sounds like the way back, and doesn't mention `<`. Enter warns that the work will be lost, but a second Enter answers the warning, and gives another level 2. If level 2 was still blank, one Enter replaces it with no warning. Should one key both raise the question and answer it?
 3. **The request for room names only the key that loses work.** At 60 by 20 with `--seed 1`, seat Bea, and press 8 and Enter. The screen says "Make it larger, or press Ctrl-C to quit". q, n and 1 do nothing, and Ctrl-C loses the seating without asking. `<` brings it back. Should the request say so?
 4. **A held `n` holds up Ctrl-C.** With `--level 8 --seed 1 --patterns crow,omaha`, 30 presses and then Ctrl-C took 10 seconds to quit.
+
+## 2027-01-06, at 39ec3c1
+No bug found. This review looked where the one above didn't.
+
+### What was tried
+All of it was sent to the built program, on a terminal.
+- 1,000 games of up to 260 random keys, over every level, with and without a choice of patterns. Each was resized as it went, between its smallest window and 230 by 70. 200 were level 8 trees that fit 60 columns, with Crow or Omaha for the longest notes.
+- After each key, a separate reader worked out the family from just the drawn lines. The chairs' descriptions, each ✓ and ✗, and "As seated" agreed with it. Seats, guesses, undo, redo and the cursor matched a model. The remark that Tab chose always showed, and the count of hidden remarks was right.
+- Ten whole climbs by hints and Enter, from level 1 to a second level 8: one in each pattern, and seeds 0, -1, the largest and the smallest.
+- 6,000 puzzles on levels 1 to 5, in each pattern, had the right number of chairs. Those and 2,000 on level 8 each appeared within half a second.
+- 20,000 changes to one tree, then as many `u` and `U`: about 2 ms a key at worst, and 30 MB.
+- Function, keypad, Ctrl and Alt keys as several terminals send them. Ctrl-Z, a resize and `fg`. TERM, HUP, INT and QUIT, which put the terminal back. A closed terminal, redirected input and output, and NO_COLOR. The whole help at 60 by 20.
+
+### For the owner to decide
+1. **A key with Alt acts as Esc and then that key.** It looks deliberate, since a quick Esc and a letter then both count, but some ordinary keys are sent that way. (These cases were tried by sending the bytes, and not on those terminals.) Should such keys be told apart?
+   - A Mac's Terminal sends Option-Left and Option-Right as Alt-b and Alt-f, which seat guests. With `--seed 1`, type `b`, Right, `e`, Right, `W`, `uuu`, Left, Left and Alt-b. That seats Bea, so `U` can no longer bring back Emil or the guess. With `--level 8 --seed 3`, `z` and Alt-f put Finn in Zack's chair, which `u` can take back.
+   - The Linux console sends Shift-Tab as Esc and Tab. With `--level 5 --seed 1`, Space and that key put the light out and go forward to Gus's remark, where the help's Shift-Tab goes back to Zoe's.
+2. **`q` closes the help, and a second `q` quits.** With `--level 5 --seed 1`, study the blank tree and type `?qq`. The game ends unasked, as README.md allows. Without `--seed`, that puzzle can't be had again, since the game never says which seed it drew. Should it print the seed as it quits?
