@@ -34,3 +34,30 @@ All of it was sent to the built program, on a terminal.
    - A Mac's Terminal sends Option-Left and Option-Right as Alt-b and Alt-f, which seat guests. With `--seed 1`, type `b`, Right, `e`, Right, `W`, `uuu`, Left, Left and Alt-b. That seats Bea, so `U` can no longer bring back Emil or the guess. With `--level 8 --seed 3`, `z` and Alt-f put Finn in Zack's chair, which `u` can take back.
    - The Linux console sends Shift-Tab as Esc and Tab. With `--level 5 --seed 1`, Space and that key put the light out and go forward to Gus's remark, where the help's Shift-Tab goes back to Zoe's.
 2. **`q` closes the help, and a second `q` quits.** With `--level 5 --seed 1`, study the blank tree and type `?qq`. The game ends unasked, as README.md allows. Without `--seed`, that puzzle can't be had again, since the game never says which seed it drew. Should it print the seed as it quits?
+
+## 2027-01-07, at 74cbb79
+One small bug, in the drawing. This review looked where the two above didn't.
+
+### Bug
+1. **A long hint can cut a remark in half, and the half is shown as if it were whole.**
+   - Input: `--level 8 --seed 293` in a window of 80 by 21, and then `h`.
+   - What it did: the remarks have one row, which ends with "△Kofi: ○Gia is my father's brother's". Nothing marks the cut, and the heading's "11 more" counts this remark as one of the two that are showing.
+   - The right answer: Kofi says "Gia is my father's brother's wife", as Esc shows. NOTES.md lets a note take its room from the remarks, but the term is the clue, and what's left reads as a cousin or an uncle. The remark should show whole, be marked as cut, or be counted among the hidden ones.
+   - It's rare: 3 of about 800 puzzles with a Sudanese family, all on level 8 with 20 or 21 rows, and never at 80 by 24. One of the cut remarks had its ✓.
+
+### What was tried
+All of it was sent to the built program, on a terminal.
+- The ticket's seven cases, in tmux.
+- Those 800 puzzles, played by hints and Tab in windows of 79 to 100 columns and 20 to 24 rows, where remarks wrap in two columns.
+- The longest notes: 300 level 8 puzzles in their smallest windows, with every guest pencilled in every chair that suits them, and everyone then seated at random. No explanation covered the tree or the sides' patterns, though some left no row to spare.
+- 400 toasts, over every level and pattern, in their smallest windows. Each was whole, agreed with a remark and with "As seated", and gave away a cross cousin where NOTES.md says that it does.
+- 3,600 puzzles on levels 6 and 7, with each of the 36 choices. All had the chosen patterns and the right number of guests, and the longest wait was a second.
+- 200 random seeds, six puzzles each, against a build of 37bb14b, from before Crow, Omaha and `<`. They gave the same puzzles, with `<`, hints and the help in between.
+- 1,500 arrows typed ahead of slow puzzles, key sequences that stop short or arrive in two parts, a terminal that reports no size, the help resized as it scrolls, and repeated options. An idle game uses no processor time.
+
+### For the owner to decide
+1. **`y` and `n` don't answer "Quit?", and each can cost work.** The question does say to press Enter or Esc, but these are the usual answers. Should other keys just put the question away?
+   - `n` turns it into "Start another puzzle?", with the same warning below, and Enter then agrees. With `--seed 1`, type `b`, `n`, Enter and `q`, and answer `n` and Enter for "no". The puzzle in which Bea was seated is gone.
+   - `y` seats Yara or Yuri. With `--seed 9`, type `m`, Right, Right, `z`, `u` and `q`, and answer `y`. The game goes on with Yara in chair 3, and `U` can no longer bring back Zoe.
+2. **Two patterns without the comma.** `--patterns crow --patterns omaha` drops Crow without a warning, so level 6 with `--seed 1` is Omaha and Iroquois. `--patterns crow omaha` exits with 2, but says only that "it doesn't take any operands". NOTES.md says that anything but one name, or two with a comma, exits with 2 and lists the six. Should that cover these?
+3. **A paste whose end never arrives locks the keys.** After the bytes that start a paste (Esc `[200~`) and nothing more, no key worked, even Ctrl-C 12 seconds later. It would take a faulty terminal or link, and was only seen by sending the bytes.
