@@ -2,20 +2,14 @@
 import random
 import ./game { Game }
 import ./read_screen {
-  press, read_chart, read_guests, read_note, read_remarks, rules, shows, writing_on,
+  guests_on, press, read_chart, read_guests, read_note, read_remarks, rules, shows, writing_on,
 }
 import ./read_tree { Grid }
+import ./samples { winning_keys }
 import ./student { chairs_marked, fresh_game }
 
 const right = "\x1b[C"
 const back_heading = "Back to the puzzle that you left"
-
-// These win level 1, seed 1.
-const winning_keys = "b{right}e{right}w{right}r{right}o"
-
-fn guests_on(grid: Grid) -> Text {
-  read_guests(grid).map(guest => guest.name).sorted().join(" ")
-}
 
 // The tree, the guests and the remarks.
 fn above_note(grid: Grid) -> Grid {

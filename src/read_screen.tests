@@ -92,6 +92,10 @@ pub fn read_guests(grid: Grid) -> List<SeenGuest> {
   guests
 }
 
+pub fn guests_on(grid: Grid) -> Text {
+  read_guests(grid).map(guest => guest.name).sorted().join(" ")
+}
+
 pub data SeenRemark { speaker: Text, subject: Text, term: Text, mark: Char, is_selected: Bool }
 
 fn is_mark(cell: Cell) -> Bool { cell.symbol is '·' | '✓' | '✗' }

@@ -44,6 +44,9 @@ pub fn sample_puzzle() -> Puzzle {
 
 pub fn sample_game() -> Game { Game.playing(sample_puzzle(), :iroquois, random.new(1)) }
 
+// These win level 1, seed 1.
+pub const winning_keys = "b\x1b[Ce\x1b[Cw\x1b[Cr\x1b[Co"
+
 pub fn choice_of(picks: [Pattern]) -> Choice {
   var chosen = choice.usual_climb
   for pattern in picks { expect chosen.toggle(pattern) }
