@@ -1,5 +1,6 @@
 // The question before work is left behind, and what each key does while it shows.
-import ./read_screen { guests_on, press, read_note, shows, writing_on }
+import ./game { Game }
+import ./read_screen { every_key, guests_on, press, read_note, shows, writing_on }
 import ./read_tree { Grid }
 import ./samples { winning_keys }
 import ./student { fresh_game }
@@ -31,4 +32,60 @@ test "in the chooser, Enter leaves its own question up, and y goes ahead" {
   chosen = press(edit played, "05\ry")
   expect writing_on(chosen) == ["", "", "", "", ""]
   expect shows(chosen, "side: Crow") and shows(chosen, "Level 1 of 8")
+}
+
+// Each kind of work that there is to lose, on level 1, seed 1: a seat, something to redo, a seat in
+// the kept puzzle, one in each, and one that's kept behind a solved tree.
+fn each_game_with_work() -> Game {
+  var played = fresh_game(1, :household)
+  _ = press(edit played, each("b", "bu", "bn\r", "bn\rt", "{winning_keys}\ri<"))
+  played
+}
+
+// Expects that the game goes on, with the same two puzzles and the same work in them.
+fn expect_same_puzzles(played: Game, before: Game) {
+  expect not played.has_quit and played.current == before.current and played.kept == before.kept
+}
+
+test "repeating the key that raised a question never agrees to it" {
+  var before = each_game_with_work(), raising_count = 0
+  _ = press(edit before, each("", "05"))
+  for key in every_key() {
+    var played = copy before
+    if not is_asking(press(edit played, key)) { continue }
+    raising_count += 1
+    for _ in 0..4 {
+      _ = press(edit played, key)
+      expect_same_puzzles(played, before)
+    }
+  }
+
+  expect raising_count > 0
+}
+
+// Raises each question that this game can ask. Returns whether Enter raised it.
+fn raise_each_question(edit played: Game) -> Bool {
+  keys = each("q", "n", "2", "05\r", if played.is_solved() { "\r" } else { "0\r" })
+  expect is_asking(press(edit played, keys))
+  keys.ends_with("\r")
+}
+
+test "a question names the one key that goes ahead, which is y if Enter raised it" {
+  var asking = each_game_with_work()
+  is_from_enter = raise_each_question(edit asking)
+  asked = press(edit asking, "")
+  expect read_note(asked).body.contains("Press {if is_from_enter { "y" } else { "Enter" }} to go")
+  expect shows(asked, "Enter") == not is_from_enter
+  if is_from_enter {
+    expect shows(asked, "< to return") == shows(asked, "will be lost")
+  }
+
+  for key in every_key() {
+    var played = copy asking
+    grid = press(edit played, key)
+    is_enter = key == "\r"
+    has_left = played.has_quit or (played.current.puzzle != asking.current.puzzle and key != "<")
+    expect has_left == if is_from_enter { key == "y" } else { is_enter }
+    if is_from_enter and is_enter { expect grid == asked }
+  }
 }
