@@ -18,6 +18,7 @@
 8. While a choice is in force, every puzzle is in the patterns that I chose. A family on its own speaks the first. Of two, the bride's speaks the first, and the groom's the second, or any of the other five if I chose only one.
 9. A puzzle that `<` brings back has exactly the work that I left in it.
 10. Whatever I do to one puzzle's tree never changes the other's.
+11. Repeating the key that raised a question never agrees to it.
 
 ## Other rules
 - The bride and groom count as married. Marriages are between a woman and a man, as on the textbook charts.
@@ -33,6 +34,7 @@
 - Only a change to its own tree ends what can be redone in a puzzle. A key that leaves the tree as it was isn't a change.
 - After `u` or `U`, the note names the change until the student does something else. Neither moves the cursor.
 - Quitting with q or starting another puzzle asks first if this puzzle or the kept one has unfinished work, which includes work that can be redone, even on a blank tree. The question says which work would be lost, and which `<` would bring back. Ctrl-C doesn't ask.
+- Enter agrees to a question, unless Enter raised it, on a solved tree or in the chooser. Then only `y` does, and Enter leaves it up. Such a question names `y`, and `<` too if the kept puzzle's work is at stake. While any question shows, the bottom row offers just its answers and the help.
 - The puzzle that was last left, in whichever way, is kept until the next is left or the program ends. `<` swaps it with the one that's showing, and never asks. It has its level, choice of patterns, seats, guesses, cursor, chosen remark and all that `u` and `U` could do, but no hint, light or question.
 - A solved puzzle comes back with its toast. An unsolved one comes back with a note that says so, and that `<` returns to the other. If none has been left, a note says that. Either note lasts until the student does something else.
 - `n` and Enter go on from the level that's showing. Going back neither replays nor skips any of a seed's fresh puzzles.

@@ -1,7 +1,7 @@
 // What the game says to the student, below the remarks.
 import ./attempt { Attempt, Change }
 import ./family
-import ./game { Departure, Game, Message }
+import ./game { Departure, Game, Message, Question }
 import ./glossary
 import ./hint_text
 import ./introduction
@@ -39,9 +39,9 @@ pub fn note(played: Game, message: Message) -> Note {
       heading: "Redone: {describe_change(told, change)}",
       body: "u takes it back again.",
     }
-    :confirming(departure) => Note {
-      heading: if departure is :quit { "Quit?" } else { "Start another puzzle?" },
-      body: "{what_is_at_stake(played, departure)} Press Enter to go ahead, or Esc to stay.",
+    :confirming(question) => Note {
+      heading: if question.departure is :quit { "Quit?" } else { "Start another puzzle?" },
+      body: "{what_is_at_stake(played, question.departure)} {how_to_answer(played, question)}",
     }
     :returned => Note {
       heading: "Back to the puzzle that you left",
@@ -113,6 +113,16 @@ table fate_of_seating(departure: Departure, can_redo: Bool) -> Text {
   :quit | false => "This seating will be lost."
   _     | true  => "< will bring this seating back, with all that U could put back."
   _     | false => "< will bring this seating back."
+}
+
+fn how_to_answer(played: Game, question: Question) -> Text {
+  if not question.needs_yes {
+    "Press Enter to go ahead, or Esc to stay."
+  } else if played.has_kept_work() {
+    "Press y to go ahead, Esc to stay, or < to return to that puzzle."
+  } else {
+    "Press y to go ahead, or Esc to stay."
+  }
 }
 
 fn about_remark(current: Attempt, remark: Remark) -> Text {

@@ -19,6 +19,10 @@ pub type Departure =
   | start(Level)
   | choose(Choice)  // A fresh puzzle on the same level.
 
+// Asks whether to leave work behind. If Enter raised it, then Enter mustn't answer it too, so it
+// needs a y.
+pub data Question { departure: Departure, needs_yes: Bool }
+
 // The picks that the student is making. They only come into force along with a fresh puzzle.
 pub data Chooser { draft: Choice, refused: Pattern? = none }
 
@@ -43,6 +47,7 @@ pub type Action =
   | leave(Departure)
   | go_back
   | confirm
+  | say_yes
   | dismiss
 
 // What the game is telling the student.
@@ -55,7 +60,7 @@ pub type Message =
   | occupied(GuestId)  // Their chair has no room for a guess.
   | undone(Change)
   | redone(Change)
-  | confirming(Departure)
+  | confirming(Question)
   | returned  // To a puzzle that isn't solved.
   | nothing_kept
   | misseated  // Everyone has a chair, but it isn't the solution.
@@ -82,6 +87,8 @@ pub type Game {
   claim if @message is :nudge(given) | :answer(given) {
     given == hint.find(@current.puzzle.party, @current.board.seats)
   }
+  // A question only shows while there's work to ask about.
+  claim if @message is :confirming(_) { @asks_before_leaving() }
   // When the game says that a remark is marked ✗, one is.
   claim if @message is :misseated { @current.board.has_false_remark(@current.puzzle.party) }
 
@@ -125,15 +132,20 @@ spec fn is_one_change_apart(earlier: Game, change: Change, later: Game) -> Bool 
 
 spec fn departure_asked_for(before: Game, action: Action) -> Departure? {
   match (action, before.message) {
-    (:leave(departure), _) | (:confirm, :confirming(departure)) => departure
+    (:leave(departure), _) => departure
+    (:confirm | :say_yes, :confirming(question)) => question.departure
     (:confirm, _) if before.is_solved() => :start(before.current.level.next())
     else => none
   }
 }
 
+spec fn agrees_to(question: Question, action: Action) -> Bool {
+  if question.needs_yes { action is :say_yes } else { action is :confirm }
+}
+
 pub fn Game.act(edit self, action: Action) {
   spec before = old self
-  spec is_agreed = action is :confirm and before.message is :confirming(_)
+  spec is_agreed = before.message is :confirming(question) and agrees_to(question, action)
   spec asked_for = departure_asked_for(before, action)
   spec departure_taken = if is_agreed or not before.asks_before_leaving() {
     asked_for
@@ -142,16 +154,19 @@ pub fn Game.act(edit self, action: Action) {
   }
 
   // Unfinished work, in either puzzle, is only left behind by two actions in a row: one to leave,
-  // and one to confirm. Going back only swaps the two.
+  // and one to agree. Going back only swaps the two.
   spec has_work =
     is_worth_keeping(before.current) or (before.kept is some(other) and is_worth_keeping(other))
   claim if has_work and not is_agreed and action is not :go_back {
     @is_same_puzzle(before) and @kept == before.kept
   }
 
-  claim if @message is :confirming(departure) {
-    asked_for == departure and not is_agreed and @is_untouched(before)
+  claim if @message is :confirming(question) {
+    asked_for == question.departure and not is_agreed and @is_untouched(before)
   }
+
+  // Doing the same again never agrees to the question that's showing.
+  claim if @message is :confirming(question) { not agrees_to(question, action) }
 
   // A puzzle is kept just as it was left, and nothing that's done to the other one changes it.
   spec is_going_back = action is :go_back and before.kept is not none
@@ -211,11 +226,12 @@ pub fn Game.act(edit self, action: Action) {
       | :redo
       | :leave(_)
       | :go_back
-      | :confirm {
+      | :confirm
+      | :say_yes {
     @is_untouched(before)
   }
 
-  claim if action is :leave(_) | :confirm {
+  claim if action is :leave(_) | :confirm | :say_yes {
     @is_untouched(before) or @has_quit or @current.board.is_blank()
   }
 
@@ -252,8 +268,8 @@ pub fn Game.act(edit self, action: Action) {
     @current.board.seats[guest] == before.current.cursor
   }
 
-  // Any other action withdraws the question, so that a later Enter can't answer it by accident.
-  asked = if @message is :confirming(departure) { some(departure) } else { none }
+  // Any other action withdraws the question, so that a later key can't answer it by accident.
+  asked = @question()
   if @message is :confirming(_) | :unsuitable(_, _) | :occupied(_) | :returned | :nothing_kept {
     @message = :usual
   }
@@ -287,13 +303,14 @@ pub fn Game.act(edit self, action: Action) {
       open.refused = if open.draft.toggle(pattern) { none } else { pattern }
     }
     :close_chooser => @chooser = none
-    :leave(departure) => @ask_or_leave(departure)
+    :leave(departure) => @ask_or_leave(Question { departure, needs_yes: departure is :choose(_) })
     :go_back => @go_back()
-    :confirm => if asked is some(departure) {
-      @leave(departure)
+    :confirm => if asked is some(question) {
+      if question.needs_yes { @message = :confirming(question) } else { @leave(question.departure) }
     } else if @is_solved() {
-      @ask_or_leave(:start(@current.level.next()))
+      @ask_or_leave(Question { departure: :start(@current.level.next()), needs_yes: true })
     }
+    :say_yes => if asked is some(question) and question.needs_yes { @leave(question.departure) }
     :dismiss => @set_light(none)
   }
 }
@@ -392,14 +409,18 @@ fn Game.hint(edit self, page_count: Size) {
 
 pub fn Game.is_hinting(self) -> Bool { @message is :nudge(_) | :answer(_) }
 
+pub fn Game.question(self) -> Question? {
+  if @message is :confirming(question) { question } else { none }
+}
+
 // Any way of leaving drops the kept puzzle.
 pub fn Game.has_kept_work(self) -> Bool { @kept is some(other) and other.has_unfinished_work() }
 
 pub fn Game.asks_before_leaving(self) -> Bool { @current.has_unfinished_work() or @has_kept_work() }
 
-fn Game.ask_or_leave(edit self, departure: Departure) {
+fn Game.ask_or_leave(edit self, question: Question) {
   @chooser = none
-  if @asks_before_leaving() { @message = :confirming(departure) } else { @leave(departure) }
+  if @asks_before_leaving() { @message = :confirming(question) } else { @leave(question.departure) }
 }
 
 fn Game.leave(edit self, departure: Departure) {

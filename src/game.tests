@@ -65,7 +65,8 @@ test "whatever one key does to the work so far, undo or redo restores it" (actio
     before = played
     played.act(action)
     if played.has_quit or played.current.puzzle != before.current.puzzle {
-      expect action is :confirm and before.message is :confirming(_)
+      question = before.question() else panic("it didn't ask")
+      expect action == if question.needs_yes { :say_yes } else { :confirm }
       return
     }
 

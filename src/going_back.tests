@@ -102,7 +102,7 @@ test "a question doesn't come back, or carry over to the other puzzle" {
   _ = press(edit played, "n<b" + each("q", "n", "05\r") + each("<", "<<"))
   before = played
   expect read_note(press(edit played, "")).heading == back_heading
-  _ = press(edit played, "\r")
+  _ = press(edit played, each("\r", "y"))
   expect not played.has_quit and played.current == before.current
 }
 
@@ -138,24 +138,27 @@ test "a puzzle comes back with its own choice of patterns, and n goes on in that
 }
 
 const go_ahead = "Press Enter to go ahead, or Esc to stay."
+const go_ahead_or_back = "Press y to go ahead, Esc to stay, or < to return to that puzzle."
 const kept_is_lost = "Your unfinished work on the puzzle that you last left will be lost."
 
 test "the question only says that a seating will be lost if < won't bring it back" {
   var played = fresh_game(1, :household)
-  (keys, fate) = each(
-    ("b" + each("n", "2", "05\r"), "< will bring this seating back."),
-    ("bq", "This seating will be lost."),
-    ("bn\rtn", "< will bring this seating back. {kept_is_lost}"),
-    ("bn\rtq", "This seating will be lost. {kept_is_lost}"),
+  (keys, body) = each(
+    ("b" + each("n", "2"), "< will bring this seating back. {go_ahead}"),
+    ("b05\r", "< will bring this seating back. Press y to go ahead, or Esc to stay."),
+    ("bq", "This seating will be lost. {go_ahead}"),
+    ("bn\rtn", "< will bring this seating back. {kept_is_lost} {go_ahead}"),
+    ("bn\rt05\r", "< will bring this seating back. {kept_is_lost} {go_ahead_or_back}"),
+    ("bn\rtq", "This seating will be lost. {kept_is_lost} {go_ahead}"),
   )
-  expect read_note(press(edit played, keys)).body == "{fate} {go_ahead}"
+  expect read_note(press(edit played, keys)).body == body
 }
 
 test "a blank tree asks before it drops the kept puzzle's work, even work that's been undone" {
   var played = fresh_game(1, :household)
   _ = press(edit played, each("bn\r", "bun\r", "n<b<"))
-  expect read_note(press(edit played, each("n", "3", "q", "05\r"))).body
-    == "{kept_is_lost} {go_ahead}"
+  (keys, answers) = each((each("n", "3", "q"), go_ahead), ("05\r", go_ahead_or_back))
+  expect read_note(press(edit played, keys)).body == "{kept_is_lost} {answers}"
   expect writing_on(press(edit played, "\x1b<U")) == ["Bea", "", "", "", ""]
 }
 
@@ -163,8 +166,8 @@ test "Enter after a win asks too, and then the solved puzzle is the one that's k
   var played = fresh_game(1, :household)
   won = press(edit played, "{winning_keys}n<")
   _ = press(edit played, "<t<")
-  expect read_note(press(edit played, "\r")).body == "{kept_is_lost} {go_ahead}"
-  expect shows(press(edit played, "\r"), "Level 2 of 8")
+  expect read_note(press(edit played, "\r")).body == "{kept_is_lost} {go_ahead_or_back}"
+  expect shows(press(edit played, "y"), "Level 2 of 8")
   expect press(edit played, "<") == won
 }
 
@@ -197,7 +200,7 @@ fn work_in(take played: Game) -> Work {
   Work { screen, undone: trees_after(played, "u"), redone: trees_after(played, "U") }
 }
 
-const playing_keys = "b|e|m|o|t|w|E|M|O|T|x|u|u|U|\x1b[C|\x1b[B|\t| |h|hh|q|n|<|<|<|n\r|2\r|01\r\r"
+const playing_keys = "b|e|m|o|t|w|E|M|O|T|x|u|u|U|\x1b[C|\x1b[B|\t| |h|hh|q|n|<|<|<|n\r|2\r|01\ry"
 
 test "whatever is done in between, < brings back the work that was left" (seed: u32) {
   var played = fresh_game(seed, :household), rng = random.new(seed)

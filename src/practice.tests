@@ -203,13 +203,13 @@ test "the chooser asks before it loses work, and Esc at the question changes not
   expect writing_on(press(edit played, "U")) == ["Bea", "Emil", "", "", ""]
   expect picks_on(press(edit played, "0")) == []
 
-  chosen = press(edit played, "5\r\r")
+  chosen = press(edit played, "5\ry")
   expect writing_on(chosen) == ["", "", "", "", ""] and shows(chosen, "Level 1 of 8")
   expect sides(chosen) == [:crow, :crow] and shown_choice(chosen) == "Crow"
 
   expect picks_on(press(edit played, "0")) == ["Crow"]
   expect shows(press(edit played, "5\r"), "on the puzzle that you last left will be lost")
-  usual = press(edit played, "\r3")
+  usual = press(edit played, "y3")
   expect sides(usual) == [:hawaiian, :hawaiian] and read_guests(usual).size == 8
   expect shown_choice(usual) is none
 }

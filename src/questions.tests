@@ -70,6 +70,13 @@ fn raise_each_question(edit played: Game) -> Bool {
   keys.ends_with("\r")
 }
 
+test "a window that's too small to show a question doesn't take y for an answer" {
+  var played = fresh_game(1, :household)
+  asked = press(edit played, "bn\r05\r")
+  _ = press(edit played, each("y", "n", "\r"), (59, 24))
+  expect press(edit played, "") == asked
+}
+
 test "a question names the one key that goes ahead, which is y if Enter raised it" {
   var asking = each_game_with_work()
   is_from_enter = raise_each_question(edit asking)

@@ -177,7 +177,7 @@ test "the longest question about leaving fits below the tree in the smallest win
   var played = fresh_game(29, :mingling)
   guesses = "ABCDEFGIJKLMOPRSTVWYZ"
   _ = press(edit played, "1{guesses}<{guesses}u")
-  question = press(edit played, each("n", "q"), (60, 20))
+  question = press(edit played, each("n", "q", "0\r"), (60, 20))
   expect read_note(question).body.contains("U could put back. Your unfinished work")
   expect_whole_note(played, [question])
 }

@@ -30,6 +30,7 @@ fn handle_keys(edit played: Game, columns: Int, rows: Int) {
       :key(key, :plain) if played.chooser is some(open) =>
         chooser_action_for(open, key) else return false
       _ if played.chooser is not none => return false
+      :key(:char('y'), :plain) if played.question()?.needs_yes == true => Action.say_yes
       :key(:tab, :shift) => Action.previous_remark
       :key(:char('h'), :plain) => Action.hint(screen.page_count(played, columns, rows))
       :key(key, :plain) => action_for(played, key) else return false
