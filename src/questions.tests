@@ -34,6 +34,26 @@ test "in the chooser, Enter leaves its own question up, and y goes ahead" {
   expect shows(chosen, "side: Crow") and shows(chosen, "Level 1 of 8")
 }
 
+test "n and Enter at “Quit?” don't start another puzzle" {
+  var played = fresh_game(1, :household)
+  declined = press(edit played, "bn\rqn\r")
+  expect not is_asking(declined) and guests_on(declined) == "Dora Emil Mei Omar Tom"
+  expect writing_on(press(edit played, "<")) == ["Bea", "", "", "", ""]
+  _ = press(edit played, "q\r")
+  expect played.has_quit
+}
+
+test "y at “Quit?” doesn't seat Yara, and Y doesn't pencil her in" {
+  var played = fresh_game(9, :household)
+  for keys in ["m\x1b[C\x1b[Czuqy", "qY"] {
+    declined = press(edit played, keys)
+    expect not played.has_quit and not is_asking(declined)
+    expect writing_on(declined) == ["Max", "", "", "", ""]
+  }
+
+  expect writing_on(press(edit played, "U")) == ["Max", "", "Zoe", "", ""]
+}
+
 // Each kind of work that there is to lose, on level 1, seed 1: a seat, something to redo, a seat in
 // the kept puzzle, one in each, and one that's kept behind a solved tree.
 fn each_game_with_work() -> Game {
