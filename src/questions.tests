@@ -116,3 +116,38 @@ test "a question names the one key that goes ahead, which is y if Enter raised i
     if is_from_enter and is_enter { expect grid == asked }
   }
 }
+
+test "a letter or a digit turns a question down just as Esc does, and changes neither puzzle" {
+  var asking = each_game_with_work()
+  _ = press(edit asking, each("", " "))  // Esc puts the light out too.
+  before = asking
+  is_from_enter = raise_each_question(edit asking)
+  var escaped = copy asking
+  declined = press(edit escaped, "\x1b")
+  expect not is_asking(declined)
+  expect_same_puzzles(escaped, before)
+  for key in every_key().filter(key => is_letter_or_digit(key)) {
+    if is_from_enter and key == "y" { continue }
+    var played = copy asking
+    grid = press(edit played, key)
+    expect_same_puzzles(played, before)
+    expect grid == declined
+  }
+}
+
+test "any other key but Enter does to the puzzles what it would with no question up" {
+  before = each_game_with_work()
+  var asking = copy before
+  _ = raise_each_question(edit asking)
+  for key in every_key().filter(key => not is_letter_or_digit(key) and key != "\r") {
+    var played = copy asking, unasked = copy before
+    _ = press(edit played, key)
+    _ = press(edit unasked, key)
+    expect_same_puzzles(played, unasked)
+    expect played.is_help_open == unasked.is_help_open
+  }
+}
+
+fn is_letter_or_digit(key: Str) -> Bool {
+  key.chars.all(c => c is 'a'..='z' | 'A'..='Z' | '0'..='9' | 'é' | 'Ж')
+}
