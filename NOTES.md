@@ -4,8 +4,7 @@
 - **How far do the terms reach?** Textbook charts stop at blood relatives, but a wedding has in-laws. Here the spouse of an aunt or uncle is named as the pattern would suggest (an Iroquois father's brother's wife is a "mother"), the "-in-law" words have their narrow English meanings, and anyone more distant has no term at all.
 - **Should progress be saved?** The spec doesn't ask for it, so the program touches no files. Any level can be started directly instead.
 - **Should the last two levels always need three remarks at once?** Level 7 says that it may, and about 1 puzzle in 20 does, so it's mostly a larger level 6. On level 8 it's about 1 in 3. Insisting would make a puzzle slower to appear.
-- **Should the game ask before it drops the puzzle that `<` goes back to?** Only one is kept, so quitting or starting another drops it. Rule 6 is taken to cover its unfinished work, so the game asks, even from a blank or solved tree. Otherwise a stray 3 would lose a seating that the game had just promised to bring back.
-- **Should `<` bring back a puzzle's choice of patterns?** The ticket doesn't list it, but rule 8 would break if an Eskimo puzzle came back under “Chosen: Crow”. So the choice comes back too, and `n` and Enter go on in the one that's showing, as they do from its level.
+- **Should Backspace and Delete only put a question away?** The ticket has keys other than letters and digits act as usual, so these two withdraw the question and clear the cursor's chair. `u` takes that back, but it ends what `U` could redo. Rule 12 is taken to mean Esc, the letters and the digits.
 
 ## Rules that must always hold
 1. Nobody lies: every remark is true in its speaker's own pattern.
@@ -19,6 +18,7 @@
 9. A puzzle that `<` brings back has exactly the work that I left in it.
 10. Whatever I do to one puzzle's tree never changes the other's.
 11. Repeating the key that raised a question never agrees to it.
+12. A key that turns a question down changes neither puzzle.
 
 ## Other rules
 - The bride and groom count as married. Marriages are between a woman and a man, as on the textbook charts.
@@ -35,6 +35,7 @@
 - After `u` or `U`, the note names the change until the student does something else. Neither moves the cursor.
 - Quitting with q or starting another puzzle asks first if this puzzle or the kept one has unfinished work, which includes work that can be redone, even on a blank tree. The question says which work would be lost, and which `<` would bring back. Ctrl-C doesn't ask.
 - Enter agrees to a question, unless Enter raised it, on a solved tree or in the chooser. Then only `y` does, and Enter leaves it up. Such a question names `y`, and `<` too if the kept puzzle's work is at stake. While any question shows, the bottom row offers just its answers and the help.
+- Esc turns a question down, and so does any digit or any other letter, in either case and any alphabet. That includes `Y`, and the `q`, `n` or digit that raised it. Any other key does what it usually does, and withdraws the question if it has a use.
 - The puzzle that was last left, in whichever way, is kept until the next is left or the program ends. `<` swaps it with the one that's showing, and never asks. It has its level, choice of patterns, seats, guesses, cursor, chosen remark and all that `u` and `U` could do, but no hint, light or question.
 - A solved puzzle comes back with its toast. An unsolved one comes back with a note that says so, and that `<` returns to the other. If none has been left, a note says that. Either note lasts until the student does something else.
 - `n` and Enter go on from the level that's showing. Going back neither replays nor skips any of a seed's fresh puzzles.

@@ -168,6 +168,11 @@ pub fn Game.act(edit self, action: Action) {
   // Doing the same again never agrees to the question that's showing.
   claim if @message is :confirming(question) { not agrees_to(question, action) }
 
+  // Turning a question down changes neither puzzle, not even a cursor.
+  claim if action is :dismiss {
+    @current == before.current and @kept == before.kept and @message is not :confirming(_)
+  }
+
   // A puzzle is kept just as it was left, and nothing that's done to the other one changes it.
   spec is_going_back = action is :go_back and before.kept is not none
   claim if is_going_back or departure_taken is some(:start(_) | :choose(_)) {

@@ -1,8 +1,9 @@
 // What each key does.
+import unicode
 import extra/term_ui as ui
 import extra/tui { Key }
 import ./chooser
-import ./game { Action, Chooser, Game }
+import ./game { Action, Chooser, Game, Question }
 import ./help
 import ./level
 import ./screen
@@ -30,7 +31,9 @@ fn handle_keys(edit played: Game, columns: Int, rows: Int) {
       :key(key, :plain) if played.chooser is some(open) =>
         chooser_action_for(open, key) else return false
       _ if played.chooser is not none => return false
-      :key(:char('y'), :plain) if played.question()?.needs_yes == true => Action.say_yes
+      :key(:char(typed), :plain)
+        if played.question() is some(asked) and (unicode.is_letter(typed) or typed.is_digit()) =>
+          answer_for(asked, typed)
       :key(:tab, :shift) => Action.previous_remark
       :key(:char('h'), :plain) => Action.hint(screen.page_count(played, columns, rows))
       :key(key, :plain) => action_for(played, key) else return false
@@ -49,6 +52,11 @@ fn handle_keys(edit played: Game, columns: Int, rows: Int) {
 fn is_safe_unseen(played: Game, action: Action) -> Bool {
   action is :toggle_help | :go_back
     or (action is :leave(:quit | :start(_)) | :confirm and not played.asks_before_leaving())
+}
+
+// At a question, a letter or a digit is only ever an answer.
+fn answer_for(asked: Question, typed: Char) -> Action {
+  if asked.needs_yes and typed == 'y' { :say_yes } else { :dismiss }
 }
 
 fn chooser_action_for(open: Chooser, key: Key) -> Action? {
