@@ -153,7 +153,7 @@ pub fn read_note(grid: Grid) -> Note {
 }
 
 // Joins wrapped rows into one line. A row may end inside a word such as "son-in-law".
-fn unwrap(rows: [Text]) -> Text {
+pub fn unwrap(rows: [Text]) -> Text {
   rows.map(row => row.trim()).join(" ").replace("- ", "-").trim()
 }
 
