@@ -40,7 +40,7 @@
 - A solved puzzle comes back with its toast. An unsolved one comes back with a note that says so, and that `<` returns to the other. If none has been left, a note says that. Either note lasts until the student does something else.
 - `n` and Enter go on from the level that's showing. Going back neither replays nor skips any of a seed's fresh puzzles.
 - A solved tree can't be changed. Enter goes to the next level, and the last level repeats.
-- A window that's under 60 by 20, or narrower than the tree, shows a request for more room. Until it has that, keys can only open the help, go back with `<`, or leave if neither puzzle has unfinished work.
+- A window that's under 60 by 20, or narrower than the tree, shows a request for more room. Until it has that, keys can only open the help, go back with `<`, or leave if neither puzzle has unfinished work. The request names `<` if a puzzle is kept, and says that Ctrl-C loses work if either has any that's unfinished. If the chooser is open, it says that `<` has to wait for room and Esc.
 - In a small window, a long note takes its room from the remarks, and then from the list of guests. The remark that Tab has chosen still shows above its explanation, without the remarks' heading if need be, and Esc puts a hint away.
 - A hint that doesn't fit below the sides' patterns comes in pages, and the bottom row says which page it is and whether there's more. `h` gives the answer only after the nudge's last page, and then stays on the answer, going around its pages. If the window is resized, the hint keeps its page number, or shows its last page if there are now fewer.
 - `--patterns` takes one name or two, with a comma between them, in upper or lower case. Anything else exits with 2, and lists the six.

@@ -125,6 +125,22 @@ fn how_to_answer(played: Game, question: Question) -> Text {
   }
 }
 
+// What the student can do about a window that's too small. The way that loses work comes last.
+pub fn ways_out(played: Game) -> Text {
+  has_work = played.asks_before_leaving()
+  if played.kept is none and not has_work { return "Make it larger, or press Ctrl-C to quit." }
+
+  staying = if played.kept is none {
+    "Make it larger."
+  } else if played.chooser is none {
+    "Make it larger, or press < to go back to the puzzle that you last left."
+  } else {
+    "Make it larger. Then Esc closes the chooser, and < goes back to the puzzle that you last left."
+  }
+
+  "{staying} Ctrl-C quits{if has_work { ", and loses your unfinished work" } else { "" }}."
+}
+
 fn about_remark(current: Attempt, remark: Remark) -> Text {
   explanation = phrases.explain_term(current.puzzle.party, remark)
   if phrases.as_seated(current.puzzle.party, current.board.seats, remark) is some(actual) {

@@ -37,7 +37,7 @@ pub fn draw(edit frame: Frame, played: Game) {
   drawn = played.current.puzzle.party.tree
   if not has_room(played, frame.columns, frame.rows) {
     plea = "This tree needs a window of {needed_columns(played)} columns by {min_rows} rows. "
-      + "Make it larger, or press Ctrl-C to quit."
+      + commentary.ways_out(played)
     return put_rows(edit frame, 0, wrap_text(plea, frame.columns))
   }
 
