@@ -110,8 +110,10 @@ fn is_mark(cell: Cell) -> Bool { cell.symbol is '·' | '✓' | '✗' }
 // Reads the page of remarks that's showing, down each column in turn.
 pub fn read_remarks(grid: Grid) -> List<SeenRemark> {
   [_, top, bottom] = rules(grid) else panic("the remarks are covered")
-  rows = grid[top + 1..bottom]
-  width = grid[0].size
+  remarks_in(grid[top + 1..bottom], grid[0].size)
+}
+
+pub fn remarks_in(rows: [List<Cell>], width: Size) -> List<SeenRemark> {
   lefts =
     List.filled_by(width, column => column).filter(column => rows.any(row => is_mark(row[column])))
 
