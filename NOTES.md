@@ -19,6 +19,7 @@
 10. Whatever I do to one puzzle's tree never changes the other's.
 11. Repeating the key that raised a question never agrees to it.
 12. A key that turns a question down changes neither puzzle.
+13. Every remark on the screen is whole, or marked as cut.
 
 ## Other rules
 - The bride and groom count as married. Marriages are between a woman and a man, as on the textbook charts.
@@ -41,7 +42,7 @@
 - `n` and Enter go on from the level that's showing. Going back neither replays nor skips any of a seed's fresh puzzles.
 - A solved tree can't be changed. Enter goes to the next level, and the last level repeats.
 - A window that's under 60 by 20, or narrower than the tree, shows a request for more room. Until it has that, keys can only open the help, go back with `<`, or leave if neither puzzle has unfinished work. The request names `<` if a puzzle is kept, and says that Ctrl-C loses work if either has any that's unfinished. If the chooser is open, it says that `<` has to wait for room and Esc.
-- In a small window, a long note takes its room from the remarks, and then from the list of guests. The remark that Tab has chosen still shows above its explanation, without the remarks' heading if need be, and Esc puts a hint away.
+- In a small window, a long note takes its room from the remarks, and then from the list of guests. A remark that doesn't fit whole is hidden, and counted in the remarks' heading, unless the note covers that too. The remark that Tab has chosen still shows above its explanation, without the remarks' heading if need be, and Esc puts a hint away.
 - A hint that doesn't fit below the sides' patterns comes in pages, and the bottom row says which page it is and whether there's more. `h` gives the answer only after the nudge's last page, and then stays on the answer, going around its pages. If the window is resized, the hint keeps its page number, or shows its last page if there are now fewer.
 - `--patterns` takes one name or two, with a comma between them, in upper or lower case. Anything else exits with 2, and lists the six.
 - A choice lasts until the chooser starts a puzzle with another, or `<` brings back one that had another. It leaves each level's guest count and difficulty alone, and any choice gives a puzzle within a few seconds. With no choice, Crow and Omaha never come up, and a seed gives the puzzles that it always has.

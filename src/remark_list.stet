@@ -78,7 +78,8 @@ pub fn RemarkList.full_height(self) -> Int {
 
 pub fn RemarkList.selected_height(self) -> Int { @entries[@selected].rows.size }
 
-// Returns how many remarks it drew.
+// Returns how many remarks it drew. It leaves out one that's too tall for the frame, since a part
+// of a term can read as another term.
 pub fn RemarkList.draw(self, edit frame: Frame) -> Size {
   if frame.rows == 0 { return 0 }
   places = @places(min(frame.rows, @full_height()))
@@ -87,6 +88,7 @@ pub fn RemarkList.draw(self, edit frame: Frame) -> Size {
   for index, entry in @entries {
     place = places[index]
     if place.column / @column_count != page { continue }
+    if place.row + entry.rows.size > frame.rows { continue }
     left = place.column % @column_count * @column_width
     (sign, style) = verdict_mark(entry.verdict)
     frame.put(left, place.row, sign, style)
