@@ -1,6 +1,7 @@
 // Going back to the puzzle that was last left, as it's seen on the screen.
 import random
 import ./game { Game }
+import ./level { Level }
 import ./read_screen {
   guests_on, press, read_chart, read_guests, read_note, read_remarks, rules, shows, writing_on,
 }
@@ -181,6 +182,29 @@ test "a small window doesn't let go of the kept puzzle's work" {
   _ = press(edit played, "bn\r" + each("", "n"))
   _ = press(edit played, each("q", "n", "2") + "\r", (59, 24))
   expect not played.has_quit and writing_on(press(edit played, "<")) == ["Bea", "", "", "", ""]
+}
+
+test "typing a chair's number, or a digit again, keeps the puzzle that was being studied" {
+  var played = fresh_game(1, :iroquois)
+  studied = press(edit played, "")
+  keys = each("12", "333")
+  typed = press(edit played, keys)
+  if keys == "12" {
+    expect shows(typed, "Level 2 of 8") and guests_on(typed) == "Dora Joel Mei Olga Seth Tom Zoe"
+  }
+
+  expect above_note(press(edit played, "<")) == above_note(studied)
+  expect above_note(press(edit played, "<")) == above_note(typed)
+}
+
+test "a key between two digits, or n twice, keeps the puzzle in between" {
+  (level, keys, guests) = each(
+    (Level.iroquois, "1{right}2<", "Amir Cal Eve Finn Olga"),
+    (Level.household, "nn<", "Dora Emil Mei Omar Tom"),
+  )
+  var played = fresh_game(1, level)
+  back = press(edit played, keys)
+  expect shows(back, "Level 1 of 8") and guests_on(back) == guests
 }
 
 // The trees that u and U lead through, and the screen that a puzzle was left on.
