@@ -3,7 +3,8 @@ import random
 import ./game { Game }
 import ./level { Level }
 import ./read_screen {
-  guests_on, press, read_chart, read_guests, read_note, read_remarks, rules, shows, writing_on,
+  every_key, guests_on, press, read_chart, read_guests, read_note, read_remarks, rules, shows,
+  writing_on,
 }
 import ./read_tree { Grid }
 import ./samples { winning_keys }
@@ -237,4 +238,46 @@ test "whatever is done in between, < brings back the work that was left" (seed: 
     if played.has_quit { return }
     if played.current.puzzle != before.current.puzzle { left = work_in(before) }
   }
+}
+
+// Types each key, and expects that leaving keeps the puzzle that was showing, unless a digit has
+// just started it and another follows.
+fn expect_right_puzzle_kept(take played: Game, keys: [Str], size: (Int, Int)) {
+  var is_from_digit = false
+  for key in keys {
+    before = played
+    _ = press(edit played, key, size)
+    has_left = played.current.puzzle != before.current.puzzle
+    is_digit = key.to_int() is some(1..=8)
+    if has_left and not (is_digit and is_from_digit) {
+      expect played.kept == before.current
+    } else {
+      expect played.kept == before.kept
+    }
+
+    is_from_digit = is_digit and has_left
+  }
+}
+
+test "any key but 1 to 8 ends a run of digits, even one that does nothing" {
+  played = fresh_game(1, :household)
+  size = each((80, 24), (59, 24))
+  for key in every_key() { expect_right_puzzle_kept(played, ["1", key, "1", "2"], size) }
+}
+
+const leaving_keys = "1|1|1|2|2|3|9|0|n|\r|\r|y|<|?|\x1b|\x1b[C|E|O|u"
+
+test "whatever is typed, only a run of digits drops the puzzle that was showing" (seed: u32) {
+  var rng = random.new(seed)
+  choices = leaving_keys.split('|').list()
+  keys = List.filled_by(30, _ => choices[rng.below(choices.size)])
+  expect_right_puzzle_kept(fresh_game(seed, :household), keys, (80, 24))
+}
+
+test "a run of digits uses up the same fresh puzzles as those digits typed apart" {
+  var played = fresh_game(1, :household), apart = fresh_game(1, :household)
+  digits = each("12", "333", "2141")
+  _ = press(edit played, digits)
+  _ = press(edit apart, digits.chars.map(digit => "{digit}").join(right))
+  expect played.current == apart.current and press(edit played, "n") == press(edit apart, "n")
 }
