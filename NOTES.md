@@ -37,7 +37,8 @@
 - Quitting with q or starting another puzzle asks first if this puzzle or the kept one has unfinished work, which includes work that can be redone, even on a blank tree. The question says which work would be lost, and which `<` would bring back. Ctrl-C doesn't ask.
 - Enter agrees to a question, unless Enter raised it, on a solved tree or in the chooser. Then only `y` does, and Enter leaves it up. Such a question names `y`, and `<` too if the kept puzzle's work is at stake. While any question shows, the bottom row offers just its answers and the help.
 - Esc turns a question down, and so does any digit or any other letter, in either case and any alphabet. That includes `Y`, and the `q`, `n` or digit that raised it. Any other key does what it usually does, and withdraws the question if it has a use.
-- The puzzle that was last left, in whichever way, is kept until the next is left or the program ends. `<` swaps it with the one that's showing, and never asks. It has its level, choice of patterns, seats, guesses, cursor, chosen remark and all that `u` and `U` could do, but no hint, light or question.
+- The puzzle that was last left is kept until the next is left or the program ends. `<` swaps it with the one that's showing, and never asks. It has its level, choice of patterns, seats, guesses, cursor, chosen remark and all that `u` and `U` could do, but no hint, light or question.
+- If a digit starts a puzzle without a question, and the very next key is also 1 to 8, the puzzle in between is dropped and the kept one stays, however long the run. Any other key ends the run, even one that does nothing, such as 9. The dropped puzzle still uses up one of the seed's.
 - A solved puzzle comes back with its toast. An unsolved one comes back with a note that says so, and that `<` returns to the other. If none has been left, a note says that. Either note lasts until the student does something else.
 - `n` and Enter go on from the level that's showing. Going back neither replays nor skips any of a seed's fresh puzzles.
 - A solved tree can't be changed. Enter goes to the next level, and the last level repeats.

@@ -45,6 +45,7 @@ pub type Action =
   | pick(Pattern)
   | close_chooser
   | leave(Departure)
+  | jump(Level)  // Leaves for a level by its digit.
   | go_back
   | confirm
   | say_yes
@@ -70,6 +71,7 @@ pub type Game {
   rng: Rng,
   pub readonly current: Attempt,
   pub readonly kept: Attempt? = none,  // The puzzle that the student last left.
+  is_in_digit_run: Bool = false,       // The last key was a digit that started this puzzle.
   pub readonly light: Light? = none,
   pub readonly message: Message = :welcome,
   pub readonly hint_page: Size = 0,  // Counted from 0, within the nudge or the answer.
@@ -133,6 +135,7 @@ spec fn is_one_change_apart(earlier: Game, change: Change, later: Game) -> Bool 
 spec fn departure_asked_for(before: Game, action: Action) -> Departure? {
   match (action, before.message) {
     (:leave(departure), _) => departure
+    (:jump(wanted), _) => :start(wanted)
     (:confirm | :say_yes, :confirming(question)) => question.departure
     (:confirm, _) if before.is_solved() => :start(before.current.level.next())
     else => none
@@ -173,9 +176,14 @@ pub fn Game.act(edit self, action: Action) {
     @current == before.current and @kept == before.kept and @message is not :confirming(_)
   }
 
-  // A puzzle is kept just as it was left, and nothing that's done to the other one changes it.
+  // A run of digits starts when one leaves without a question, and lasts only while they do.
+  claim @is_in_digit_run == (action is :jump(_) and departure_taken is not none)
+
+  // A puzzle is kept just as it was left, and nothing that's done to the other one changes it. One
+  // that's only passed in a run of digits doesn't take its place.
+  spec is_passed = action is :jump(_) and before.is_in_digit_run
   spec is_going_back = action is :go_back and before.kept is not none
-  claim if is_going_back or departure_taken is some(:start(_) | :choose(_)) {
+  claim if is_going_back or (departure_taken is some(:start(_) | :choose(_)) and not is_passed) {
     @kept == before.current
   } else {
     @kept == before.kept
@@ -230,13 +238,14 @@ pub fn Game.act(edit self, action: Action) {
       | :undo
       | :redo
       | :leave(_)
+      | :jump(_)
       | :go_back
       | :confirm
       | :say_yes {
     @is_untouched(before)
   }
 
-  claim if action is :leave(_) | :confirm | :say_yes {
+  claim if action is :leave(_) | :jump(_) | :confirm | :say_yes {
     @is_untouched(before) or @has_quit or @current.board.is_blank()
   }
 
@@ -272,6 +281,8 @@ pub fn Game.act(edit self, action: Action) {
       and before.current.suits_cursor(guest) {
     @current.board.seats[guest] == before.current.cursor
   }
+
+  was_in_digit_run = replace(edit @is_in_digit_run, false)
 
   // Any other action withdraws the question, so that a later key can't answer it by accident.
   asked = @question()
@@ -309,6 +320,7 @@ pub fn Game.act(edit self, action: Action) {
     }
     :close_chooser => @chooser = none
     :leave(departure) => @ask_or_leave(Question { departure, needs_yes: departure is :choose(_) })
+    :jump(wanted) => @jump(wanted, was_in_digit_run)
     :go_back => @go_back()
     :confirm => if asked is some(question) {
       if question.needs_yes { @message = :confirming(question) } else { @leave(question.departure) }
@@ -318,6 +330,13 @@ pub fn Game.act(edit self, action: Action) {
     :say_yes => if asked is some(question) and question.needs_yes { @leave(question.departure) }
     :dismiss => @set_light(none)
   }
+}
+
+// A key that has no action still ends a run of digits.
+pub fn Game.ignore_key(edit self) {
+  claim identical(self, Game { ..old self, is_in_digit_run: false })
+
+  @is_in_digit_run = false
 }
 
 // Left and right follow the chairs' numbers. Up and down go to the nearest chair in that row.
@@ -434,6 +453,16 @@ fn Game.leave(edit self, departure: Departure) {
     :start(wanted) => @switch_to(Attempt.new(edit @rng, wanted, @current.choice))
     :choose(chosen) => @switch_to(Attempt.new(edit @rng, @current.level, chosen))
   }
+}
+
+// Digits in a row are likely a slip, such as a chair's number, so they keep the puzzle that the
+// first of them left.
+fn Game.jump(edit self, wanted: Level, is_in_digit_run: Bool) {
+  kept_before = @kept
+  @ask_or_leave(Question { departure: :start(wanted), needs_yes: false })
+  if @message is :confirming(_) { return }
+  if is_in_digit_run { @kept = kept_before }
+  @is_in_digit_run = true
 }
 
 fn Game.go_back(edit self) {

@@ -1,7 +1,7 @@
 // What each key does.
 import unicode
 import extra/term_ui as ui
-import extra/tui { Key }
+import extra/tui { Event, Key }
 import ./chooser
 import ./game { Action, Chooser, Game, Question }
 import ./help
@@ -25,33 +25,39 @@ pub fn show(edit played: Game) {
 
 fn handle_keys(edit played: Game, columns: Int, rows: Int) {
   ui.intercept_keys(event => {
-    action = match event {
-      :key(:escape | :enter | :char('?' | 'q'), :plain) if played.is_help_open => Action.toggle_help
-      _ if played.is_help_open => return false
-      :key(key, :plain) if played.chooser is some(open) =>
-        chooser_action_for(open, key) else return false
-      _ if played.chooser is not none => return false
-      :key(:char(typed), :plain)
-        if played.question() is some(asked) and (unicode.is_letter(typed) or typed.is_digit()) =>
-          answer_for(asked, typed)
-      :key(:tab, :shift) => Action.previous_remark
-      :key(:char('h'), :plain) => Action.hint(screen.page_count(played, columns, rows))
-      :key(key, :plain) => action_for(played, key) else return false
-      else => return false
-    }
-
-    if screen.has_room(played, columns, rows) or is_safe_unseen(played, action) {
+    wanted = action_for_event(played, event, columns, rows)
+    if wanted is some(action)
+        and (screen.has_room(played, columns, rows) or is_safe_unseen(played, action)) {
       played.act(action)
+    } else {
+      played.ignore_key()
     }
 
-    true
+    wanted is not none
   })
+}
+
+fn action_for_event(played: Game, event: Event, columns: Int, rows: Int) -> Action? {
+  match event {
+    :key(:escape | :enter | :char('?' | 'q'), :plain) if played.is_help_open => :toggle_help
+    _ if played.is_help_open => none
+    :key(key, :plain) if played.chooser is some(open) => chooser_action_for(open, key)
+    _ if played.chooser is not none => none
+    :key(:char(typed), :plain)
+      if played.question() is some(asked) and (unicode.is_letter(typed) or typed.is_digit()) =>
+        answer_for(asked, typed)
+    :key(:tab, :shift) => :previous_remark
+    :key(:char('h'), :plain) => :hint(screen.page_count(played, columns, rows))
+    :key(key, :plain) => action_for(played, key)
+    else => none
+  }
 }
 
 // A window that's too small doesn't show the tree, the chooser or a question about leaving.
 fn is_safe_unseen(played: Game, action: Action) -> Bool {
   action is :toggle_help | :go_back
-    or (action is :leave(:quit | :start(_)) | :confirm and not played.asks_before_leaving())
+    or (action is :leave(:quit | :start(_)) | :jump(_) | :confirm
+      and not played.asks_before_leaving())
 }
 
 // At a question, a letter or a digit is only ever an answer.
@@ -91,7 +97,7 @@ fn action_for(played: Game, key: Key) -> Action? {
     :char('q') => :leave(:quit)
     :char('0') => :open_chooser
     :char(digit) if digit.is_digit() =>
-      :leave(:start(level.numbered(try level.Number.of(try digit.to_digit(10)))))
+      :jump(level.numbered(try level.Number.of(try digit.to_digit(10))))
     :char(letter) => {
       guest = try played.current.puzzle.party.guests.find_where(
         each_guest => each_guest.key() == letter.lower_ascii()
