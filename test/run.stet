@@ -41,6 +41,15 @@ fn main() {
   terminal = Exec.stream(child, :input) else panic("it has no terminal")
   var screen = tui.Pane.new(80, 24, 0)
   wait_for(terminal, edit screen, "Level 1 of 8")
+
+  // A run of digits keeps the puzzle that it left, and a key that does nothing ends the run.
+  terminal.add("238<".bytes)
+  wait_for(terminal, edit screen, "Back to the puzzle that you left")
+  wait_for(terminal, edit screen, "Level 1 of 8")
+  terminal.add("493".bytes)
+  wait_for(terminal, edit screen, "Level 3 of 8")
+  terminal.add("<".bytes)
+  wait_for(terminal, edit screen, "Level 4 of 8")
   terminal.add("8".bytes)
   wait_for(terminal, edit screen, "0 of 20 seated")
   follow_hints(terminal, edit screen)
