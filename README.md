@@ -31,6 +31,8 @@ Any level fits a terminal of 80 by 24, and the tree grows with the window.
 | `0` | Choose which patterns to practise |
 | `?`, Esc, `q` | Help; put the light or hint away; quit |
 
+The game asks before you leave unfinished work. Enter goes ahead, or `y` if it was Enter that raised the question. Esc, a digit or any other letter turns it down. If there's nothing to ask about, several of 1 to 8 in a row, such as a chair's number, count as leaving just once, so `<` brings back the puzzle that you started from.
+
 ## What's proved
 The proofs are about the puzzle and the state of play. The words, the drawing, and which keys work in the help, the chooser or a small window are only tested. The proofs take as given the program's own account of who calls whom what, and of which chairs suit a guest. They don't rule out a panic.
 
@@ -54,9 +56,10 @@ The proofs are about the puzzle and the state of play. The words, the drawing, a
 
 **Your work**
 - Until the puzzle is solved, undo takes back each change in turn, as far as the blank tree, and redo puts each back exactly. Only a new change to that puzzle ends what can be redone in it. That the note names the right change is only tested.
-- Starting another puzzle or going back keeps the one that was showing, in place of any that was kept before. Nothing else changes the kept puzzle.
+- Starting another puzzle or going back keeps the one that was showing, in place of any that was kept before. The exception is a level's digit straight after one that started a puzzle without a question, which leaves the kept puzzle alone. Nothing else changes it. That a key which does nothing comes between two digits is only tested.
 - Going back shows the kept puzzle just as you left it: its level, choice of patterns, tree, guests, remarks, seats, guesses, cursor, chosen remark, undo and redo. It has the toast if it's solved, and never a hint, a light or a question. Going back uses up none of a seed's fresh puzzles.
-- If either puzzle is unsolved and has a seat, a guess or something to redo, the game asks before it quits or starts another, and only goes ahead if your next action is to confirm. A puzzle that's solved, or that you've only studied, can be dropped without a question, and Ctrl-C never asks. That the question says truly what would be lost is only tested.
+- If either puzzle is unsolved and has a seat, a guess or something to redo, the game asks before it quits or starts another, and only goes ahead if you agree while the question is up. A puzzle that's solved, or that you've only studied, can be dropped without a question, and Ctrl-C never asks. That the question says truly what would be lost is only tested.
+- Repeating the action that raised a question never agrees to it, and turning a question down changes neither puzzle. Which keys do those things, and that Enter can't agree to the chooser's question, are only tested.
 
 ## What's only tested
 src/textbook.tests is a separate account of the six patterns, and src/student.tests plays with just that and the screen. These are tested on sample puzzles from every level, unless they say more. Hints, ticks and the light are tried on fewer levels in Crow and Omaha.
@@ -70,6 +73,9 @@ src/textbook.tests is a separate account of the six patterns, and src/student.te
 - That there's always a hint. Up to level 5, the samples are tried with every set of right seats. If a hint weren't found, the game would panic and ignore that key.
 - That every page of a hint leaves the whole tree and both sides' patterns showing, and that the pages together have all of its words, in the smallest window and in random ones.
 - That no note is cut short, and that no key changes or abandons work in a window that's too small to show it.
+- That every remark on the screen is whole, and that the heading counts the rest, under random notes in random windows.
+- That a question's key is the only one that goes ahead, that repeating a key never does, and that a letter or a digit does just what Esc does. These try every ASCII key at each kind of question, on level 1.
+- That the request for room offers `<` just when it works, and warns just when Ctrl-C would lose work.
 - That the generator finds a puzzle of the right size and difficulty for each level. With a choice, every pattern is tried on every level, and every pair on levels 6 to 8. The wait for a puzzle was only timed by hand: up to about a second and a half, over thousands of puzzles.
 - That each Crow or Omaha family speaks of its cross cousins, and that the toast gives one away.
 - That with no choice, ten seeds give the puzzles that they always have, on every level.
