@@ -1,11 +1,5 @@
 # Notes
 
-## Open questions
-- **How far do the terms reach?** Textbook charts stop at blood relatives, but a wedding has in-laws. Here the spouse of an aunt or uncle is named as the pattern would suggest (an Iroquois father's brother's wife is a "mother"), the "-in-law" words have their narrow English meanings, and anyone more distant has no term at all.
-- **Should progress be saved?** The spec doesn't ask for it, so the program touches no files. Any level can be started directly instead.
-- **Should the last two levels always need three remarks at once?** Level 7 says that it may, and about 1 puzzle in 20 does, so it's mostly a larger level 6. On level 8 it's about 1 in 3. Insisting would make a puzzle slower to appear.
-- **Should Backspace and Delete only put a question away?** The ticket has keys other than letters and digits act as usual, so these two withdraw the question and clear the cursor's chair. `u` takes that back, but it ends what `U` could redo. Rule 12 is taken to mean Esc, the letters and the digits.
-
 ## Rules that must always hold
 1. Nobody lies: every remark is true in its speaker's own pattern.
 2. In all six patterns and any pair, each puzzle has exactly one seating that fits every remark, and hints lead me to it from a blank tree without a guess.
@@ -18,15 +12,16 @@
 9. A puzzle that `<` brings back has exactly the work that I left in it.
 10. Whatever I do to one puzzle's tree never changes the other's.
 11. Repeating the key that raised a question never agrees to it.
-12. A key that turns a question down changes neither puzzle.
+12. Turning a question down with Esc, a letter or a digit changes neither puzzle.
 13. Every remark on the screen is whole, or marked as cut.
 
 ## Other rules
 - The bride and groom count as married. Marriages are between a woman and a man, as on the textbook charts.
 - A guest speaks in the pattern of the family whose side their chair is on, even if they married into it. On the last level that pattern isn't shown, and has to be deduced.
+- The spouse of an aunt or uncle is named as the pattern would suggest, so an Iroquois father's brother's wife is a “mother”. The “-in-law” words have their narrow English meanings, and anyone more distant has no term at all.
 - Crow and Omaha are Iroquois but for cross cousins, and have no “cousin”. In Crow, a father's sister's children are “father” and “aunt”, and a mother's brother's are a man's “son” and “daughter”, and a woman's “nephew” and “niece”. In Omaha, a mother's brother's children are “uncle” and “mother”, and a father's sister's are a woman's “son” and “daughter”, and a man's “nephew” and “niece”. These words don't pass to spouses.
 - A guest can't be seated or pencilled in on a chair of the other sex, or on the other family's side if their family is known.
-- No deduction needs more than three remarks at once, and every guest is mentioned in at least one.
+- No deduction needs more than three remarks at once, and every guest is mentioned in at least one. A puzzle on level 7 or 8 may need three, but doesn't have to.
 - A remark gets ✓ or ✗ once both of its guests are seated. Nothing else tells a right seat from a wrong one, unless the student asks for a hint.
 - Hints ignore pencilled guesses, and never seat anyone. A remark that's marked ✗ comes first, and that hint marks just its two guests with ?.
 - A seat is *borne out* if a hint's kind of deduction puts that guest in that chair, from a blank tree or from other seats that are borne out, whatever order they were filled in. Such a deduction is a chain of three remarks at most, each of which involves the guest that the one before it narrowed down.
@@ -45,7 +40,7 @@
 - A window that's under 60 by 20, or narrower than the tree, shows a request for more room. Until it has that, keys can only open the help, go back with `<`, or leave if neither puzzle has unfinished work. The request names `<` if a puzzle is kept, and says that Ctrl-C loses work if either has any that's unfinished. If the chooser is open, it says that `<` has to wait for room and Esc.
 - In a small window, a long note takes its room from the remarks, and then from the list of guests. A remark that doesn't fit whole is hidden, and counted in the remarks' heading, unless the note covers that too. The remark that Tab has chosen still shows above its explanation, without the remarks' heading if need be, and Esc puts a hint away.
 - A hint that doesn't fit below the sides' patterns comes in pages, and the bottom row says which page it is and whether there's more. `h` gives the answer only after the nudge's last page, and then stays on the answer, going around its pages. If the window is resized, the hint keeps its page number, or shows its last page if there are now fewer.
-- `--patterns` takes one name or two, with a comma between them, in upper or lower case. Anything else exits with 2, and lists the six.
+- `--patterns` takes one name or two, with a comma between them, in upper or lower case. Any other value exits with 2, and lists the six. A second name after a space is a stray operand, which exits with 2 without that list. If the option is repeated, only the last one is read.
 - A choice lasts until the chooser starts a puzzle with another, or `<` brings back one that had another. It leaves each level's guest count and difficulty alone, and any choice gives a puzzle within a few seconds. With no choice, Crow and Omaha never come up, and a seed gives the puzzles that it always has.
 - From level 2 on, each Crow or Omaha family makes a remark about a cross cousin, and on levels 4 and 5 at least two. The toast gives one of those away.
 - A level's title and introduction fit the patterns that are spoken. For a Crow or Omaha family on its own, they teach its rule.

@@ -33,6 +33,14 @@ Any level fits a terminal of 80 by 24, and the tree grows with the window.
 
 The game asks before you leave unfinished work. Enter goes ahead, or `y` if it was Enter that raised the question. Esc, a digit or any other letter turns it down. If there's nothing to ask about, several of 1 to 8 in a row, such as a chair's number, count as leaving just once, so `<` brings back the puzzle that you started from.
 
+## Limits
+- The game saves nothing, and never shows the seed that it drew. It doesn't ask before leaving a puzzle that you've only studied, so typing `?qq` (open the help, close it, quit) loses that puzzle for good, unless you gave `--seed`.
+- At a question, Backspace and Delete still clear the cursor's chair. `u` takes that back, but whatever `U` could have redone is gone.
+- A key that's pressed with Alt acts as Esc and then that key, so Alt-b can seat Bea.
+- Keys are taken in turn, so holding `n` down can delay Ctrl-C by seconds while the game makes each puzzle.
+- If the terminal starts a paste and its end never arrives, the keys stay locked, including Ctrl-C.
+- If you give `--patterns` twice, the last one wins. Names without a comma, as in `--patterns crow omaha`, are refused without a list of the six patterns.
+
 ## What's proved
 The proofs are about the puzzle and the state of play. The words, the drawing, and which keys work in the help, the chooser or a small window are only tested. The proofs take as given the program's own account of who calls whom what, and of which chairs suit a guest. They don't rule out a panic.
 
