@@ -58,3 +58,18 @@ test "a bad list of patterns is refused before the game starts, with the six nam
     expect Log.lines.any(line => line.contains(name))
   }
 }
+
+test "of two --patterns options, the last wins" {
+  run_as_written()
+  Env.arguments = ["-l", "6", "--seed", "1", "--patterns", "crow", "--patterns", "omaha"]
+  Stdin.after(1s, "q")
+  expect main() == 0
+  for text in ["Level 6 of 8", "bride's side: Omaha", "groom's side: Iroquois", "Chosen: Omaha "] {
+    expect Stdout.out.contains(text)
+  }
+}
+
+test "a second pattern without its comma is refused as an operand" {
+  Env.arguments = ["--patterns", "crow", "omaha"]
+  expect main() == 2 and Log.lines.any(line => line.contains("it doesn't take any operands"))
+}

@@ -269,3 +269,14 @@ test "the last toast mentions 0, and after a win the chooser stays on its level"
   expect press(edit played, "06\x1b") == won
   expect shows(press(edit played, "06\r"), "Level {level.number()} of 8 · 0 of")
 }
+
+test "Enter after the last level gives another like it, and < brings back the toast" {
+  var played = fresh_game(1, :mingling)
+  _ = follow_hints(edit played)
+  next = press(edit played, "\r")
+  expect shows(next, "Level 8 of 8 · 0 of") and sides(next) == [:eskimo, :hawaiian]
+  first = read_remarks(next)[0]
+  expect first.speaker == "Bo" and first.subject == "Tess" and first.term == "aunt"
+  expect read_note(press(edit played, "<")).body
+    .starts_with("So Mei, whom Cleo calls “mother”, is her mother's sister.")
+}

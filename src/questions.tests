@@ -151,3 +151,32 @@ test "any other key but Enter does to the puzzles what it would with no question
 fn is_letter_or_digit(key: Str) -> Bool {
   key.chars.all(c => c is 'a'..='z' | 'A'..='Z' | '0'..='9' | 'é' | 'Ж')
 }
+
+test "a tree that x has cleared is asked about, since u can put its guest back" {
+  var played = fresh_game(1, :household)
+  asked = press(edit played, "bxq")
+  expect writing_on(asked) == ["", "", "", "", ""] and read_note(asked).heading == "Quit?"
+  undone = press(edit played, "\x1bu")
+  expect writing_on(undone) == ["Bea", "", "", "", ""]
+  expect read_note(undone).heading == "Undone: clearing chair 1"
+}
+
+test "Backspace at a question clears the cursor's chair, which ends what can be redone" {
+  var played = fresh_game(1, :household)
+  cleared = press(edit played, "b\x1b[Ceu\x1b[Dq\x7f")
+  expect not is_asking(cleared) and writing_on(cleared) == ["", "", "", "", ""]
+  expect press(edit played, "U") == cleared
+  expect writing_on(press(edit played, "u")) == ["Bea", "", "", "", ""]
+}
+
+test "a digit that raises a question doesn't start a run of digits, even once it's agreed to" {
+  var played = fresh_game(1, :household)
+  declined = press(edit played, "b12")
+  expect not is_asking(declined) and shows(declined, "Level 1 of 8")
+  expect writing_on(declined) == ["Bea", "", "", "", ""]
+
+  asked = press(edit played, "3\r4")
+  expect is_asking(asked) and shows(asked, "Level 3 of 8")
+  expect read_note(asked).body.contains("work on the puzzle that you last left will be lost")
+  expect writing_on(press(edit played, "<")) == ["Bea", "", "", "", ""]
+}

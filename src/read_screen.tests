@@ -72,6 +72,8 @@ pub fn read_chart(grid: Grid) -> SeenTree {
 
 pub fn shows(grid: Grid, text: Str) -> Bool { grid.any(row => text_of(row).contains(text)) }
 
+pub fn bottom_row(grid: Grid) -> Text { text_of(grid[grid.size - 1]).trim_end() }
+
 pub fn writing_on(grid: Grid) -> List<Text> { read_chart(grid).looks.map(look => look.writing) }
 
 // `pattern` is none for one who is only listed among the "Guests".

@@ -1,9 +1,9 @@
 // A Session runs the view with no terminal.
 import random
 import ./commentary
-import ./read_screen { press, read_chart }
+import ./read_screen { bottom_row, press, read_chart, read_note }
 import ./samples { sample_game }
-import ./student { fresh_game }
+import ./student { chairs_marked, fresh_game }
 
 const right = "\x1b[C"
 const shift_tab = "\x1b[Z"
@@ -96,6 +96,19 @@ test "the light tries other terms, and shines the other way" {
   expect starred(screen_after("/")) == [4, 5]
 }
 
+test "the light stays on through u, and a hint puts it out" {
+  var played = fresh_game(1, :household)
+  undone = press(edit played, "{right}{right}w u")
+  expect read_note(undone).heading == "Undone: seating Walt in chair 3"
+  expect chairs_marked(undone, '@') == [2]
+  expect bottom_row(undone)
+    == " ? help  Space from here  , . other terms  / reverse  Tab remark  Esc off"
+
+  hinted = press(edit played, "h")
+  expect chairs_marked(hinted, '@') == []
+  expect read_note(hinted).heading == "Hint: where can Bea sit? (h for the answer)"
+}
+
 test "h nudges, h again shows the chair, and the student still does the seating" {
   expect screen_after("h").contains("where can Cleo sit?") and starred(screen_after("h")) == []
   expect starred(screen_after("hh")) == [3] and screen_after("hh").contains("0 of 6 seated")
@@ -160,6 +173,17 @@ test "in the smallest window, the help scrolls to its end with nothing cut off" 
 }
 
 test "the row of keys fits in 80 columns" { expect screen_after("").contains("h hint  q quit") }
+
+test "in the smallest window, the bottom row has the first few keys for what's showing" {
+  var played = fresh_game(1, :household)
+  for (keys, row) in [
+    ("", " ? help  ←↑↓→ move  a-z seat  A-Z guess  Tab remark"),
+    (" ", " ? help  Space from here  , . other terms  / reverse"),
+    ("\x1b05\r", " Chosen: Crow  ? help  a-z seat  Tab remark  Space light"),
+  ] {
+    expect bottom_row(press(edit played, keys, (60, 20))) == row
+  }
+}
 
 test "a full tree that's wrong says so" {
   text = screen_after(["d", "b", "c", "e", "a", "f"].join(right))
