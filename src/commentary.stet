@@ -1,7 +1,7 @@
 // What the game says to the student, below the remarks.
 import ./attempt { Attempt, Change }
 import ./family
-import ./game { Departure, Game, Message, Question }
+import ./game { Departure, Game, Message }
 import ./glossary
 import ./hint_text
 import ./introduction
@@ -39,9 +39,9 @@ pub fn note(played: Game, message: Message) -> Note {
       heading: "Redone: {describe_change(told, change)}",
       body: "u takes it back again.",
     }
-    :confirming(question) => Note {
-      heading: if question.departure is :quit { "Quit?" } else { "Start another puzzle?" },
-      body: "{what_is_at_stake(played, question.departure)} {how_to_answer(played, question)}",
+    :confirming(departure) => Note {
+      heading: if departure is :quit { "Quit?" } else { "Start another puzzle?" },
+      body: "{what_is_at_stake(played, departure)} {how_to_answer(played, departure)}",
     }
     :returned => Note {
       heading: "Back to the puzzle that you left",
@@ -115,8 +115,8 @@ table fate_of_seating(departure: Departure, can_redo: Bool) -> Text {
   _     | false => "< will bring this seating back."
 }
 
-fn how_to_answer(played: Game, question: Question) -> Text {
-  if not question.needs_yes {
+fn how_to_answer(played: Game, departure: Departure) -> Text {
+  if not departure.needs_yes() {
     "Press Enter to go ahead, or Esc to stay."
   } else if played.has_kept_work() {
     "Press y to go ahead, Esc to stay, or < to return to that puzzle."

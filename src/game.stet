@@ -13,15 +13,16 @@ import ./tree { ChairId }
 
 pub type Direction = left | right | up | down
 
-// A way to leave the current puzzle behind.
+// A way to leave the current puzzle behind. All but the first start a fresh one.
 pub type Departure =
   | quit
-  | start(Level)
-  | choose(Choice)  // A fresh puzzle on the same level.
+  | same_level      // By n.
+  | jump(Level)     // By the level's digit.
+  | next_level      // By Enter, on a solved tree.
+  | choose(Choice)  // By Enter, in the chooser. It stays on the same level.
 
-// Asks whether to leave work behind. If Enter raised it, then Enter mustn't answer it too, so it
-// needs a y.
-pub data Question { departure: Departure, needs_yes: Bool }
+// Enter mustn't agree to a question that it raised itself, so those questions need a y instead.
+pub fn Departure.needs_yes(self) -> Bool { self is :next_level | :choose(_) }
 
 // The picks that the student is making. They only come into force along with a fresh puzzle.
 pub data Chooser { draft: Choice, refused: Pattern? = none }
@@ -45,7 +46,6 @@ pub type Action =
   | pick(Pattern)
   | close_chooser
   | leave(Departure)
-  | jump(Level)  // Leaves for a level by its digit.
   | go_back
   | confirm
   | say_yes
@@ -61,8 +61,8 @@ pub type Message =
   | occupied(GuestId)  // Their chair has no room for a guess.
   | undone(Change)
   | redone(Change)
-  | confirming(Question)
-  | returned  // To a puzzle that isn't solved.
+  | confirming(Departure)  // The question of whether to leave work behind.
+  | returned               // To a puzzle that isn't solved.
   | nothing_kept
   | misseated  // Everyone has a chair, but it isn't the solution.
   | solved
@@ -135,20 +135,22 @@ spec fn is_one_change_apart(earlier: Game, change: Change, later: Game) -> Bool 
 spec fn departure_asked_for(before: Game, action: Action) -> Departure? {
   match (action, before.message) {
     (:leave(departure), _) => departure
-    (:jump(wanted), _) => :start(wanted)
-    (:confirm | :say_yes, :confirming(question)) => question.departure
-    (:confirm, _) if before.is_solved() => :start(before.current.level.next())
+    (:confirm | :say_yes, :confirming(departure)) => departure
+    (:confirm, _) if before.is_solved() => :next_level
     else => none
   }
 }
 
-spec fn agrees_to(question: Question, action: Action) -> Bool {
-  if question.needs_yes { action is :say_yes } else { action is :confirm }
+spec fn agrees_to(asked: Departure, action: Action) -> Bool {
+  match asked {
+    :quit | :same_level | :jump(_) => action is :confirm
+    :next_level | :choose(_) => action is :say_yes
+  }
 }
 
 pub fn Game.act(edit self, action: Action) {
   spec before = old self
-  spec is_agreed = before.message is :confirming(question) and agrees_to(question, action)
+  spec is_agreed = before.message is :confirming(asked) and agrees_to(asked, action)
   spec asked_for = departure_asked_for(before, action)
   spec departure_taken = if is_agreed or not before.asks_before_leaving() {
     asked_for
@@ -164,12 +166,12 @@ pub fn Game.act(edit self, action: Action) {
     @is_same_puzzle(before) and @kept == before.kept
   }
 
-  claim if @message is :confirming(question) {
-    asked_for == question.departure and not is_agreed and @is_untouched(before)
+  claim if @message is :confirming(asked) {
+    asked_for == asked and not is_agreed and @is_untouched(before)
   }
 
   // Doing the same again never agrees to the question that's showing.
-  claim if @message is :confirming(question) { not agrees_to(question, action) }
+  claim if @message is :confirming(asked) { not agrees_to(asked, action) }
 
   // Turning a question down changes neither puzzle, not even a cursor.
   claim if action is :dismiss {
@@ -177,13 +179,13 @@ pub fn Game.act(edit self, action: Action) {
   }
 
   // A run of digits starts when one leaves without a question, and lasts only while they do.
-  claim @is_in_digit_run == (action is :jump(_) and departure_taken is not none)
+  claim @is_in_digit_run == (action is :leave(:jump(_)) and departure_taken is not none)
 
   // A puzzle is kept just as it was left, and nothing that's done to the other one changes it. One
   // that's only passed in a run of digits doesn't take its place.
-  spec is_passed = action is :jump(_) and before.is_in_digit_run
+  spec is_passed = action is :leave(:jump(_)) and before.is_in_digit_run
   spec is_going_back = action is :go_back and before.kept is not none
-  claim if is_going_back or (departure_taken is some(:start(_) | :choose(_)) and not is_passed) {
+  claim if is_going_back or (departure_taken is not none | some(:quit) and not is_passed) {
     @kept == before.current
   } else {
     @kept == before.kept
@@ -238,23 +240,27 @@ pub fn Game.act(edit self, action: Action) {
       | :undo
       | :redo
       | :leave(_)
-      | :jump(_)
       | :go_back
       | :confirm
       | :say_yes {
     @is_untouched(before)
   }
 
-  claim if action is :leave(_) | :jump(_) | :confirm | :say_yes {
+  claim if action is :leave(_) | :confirm | :say_yes {
     @is_untouched(before) or @has_quit or @current.board.is_blank()
   }
 
-  // Going back aside, the choice only changes when the student asks for another, and that stays on
-  // the same level.
+  // A fresh puzzle is on the level that was asked for. A new choice stays on the same one.
+  claim match departure_taken {
+    some(:same_level | :choose(_)) => @current.level == before.current.level
+    some(:jump(wanted)) => @current.level == wanted
+    some(:next_level) => @current.level == before.current.level.next()
+    some(:quit) | none => true
+  }
+
+  // Going back aside, the choice only changes when the student asks for another.
   claim if departure_taken is some(:choose(chosen)) {
-    @current.choice == chosen
-      and @current.level == before.current.level
-      and @current.board.is_blank()
+    @current.choice == chosen and @current.board.is_blank()
   } else {
     is_going_back or @current.choice == before.current.choice
   }
@@ -284,8 +290,9 @@ pub fn Game.act(edit self, action: Action) {
 
   was_in_digit_run = replace(edit @is_in_digit_run, false)
 
-  // Any other action withdraws the question, so that a later key can't answer it by accident.
-  asked = @question()
+  // These notes last for just one action, so that a later key can't answer a question by accident.
+  // That holds for every action: Enter has to put back a question that's waiting for y.
+  question = @question()
   if @message is :confirming(_) | :unsuitable(_, _) | :occupied(_) | :returned | :nothing_kept {
     @message = :usual
   }
@@ -319,16 +326,15 @@ pub fn Game.act(edit self, action: Action) {
       open.refused = if open.draft.toggle(pattern) { none } else { pattern }
     }
     :close_chooser => @chooser = none
-    :leave(departure) => @ask_or_leave(Question { departure, needs_yes: departure is :choose(_) })
-    :jump(wanted) => @jump(wanted, was_in_digit_run)
+    :leave(departure) => @ask_or_leave(departure, was_in_digit_run)
     :go_back => @go_back()
-    :confirm => if asked is some(question) {
-      if question.needs_yes { @message = :confirming(question) } else { @leave(question.departure) }
-    } else if @is_solved() {
-      @ask_or_leave(Question { departure: :start(@current.level.next()), needs_yes: true })
+    :confirm => match question {
+      some(departure) if departure.needs_yes() => @message = :confirming(departure)
+      some(departure) => @leave(departure)
+      none => if @is_solved() { @ask_or_leave(:next_level, was_in_digit_run) }
     }
-    :say_yes => if asked is some(question) and question.needs_yes { @leave(question.departure) }
-    :dismiss => @set_light(none)
+    :say_yes => if question is some(departure) and departure.needs_yes() { @leave(departure) }
+    :dismiss => @dismiss()
   }
 }
 
@@ -406,8 +412,16 @@ fn Game.light_or_new(self) -> Light {
   }
 }
 
+// The light's note takes the place of any other.
 fn Game.set_light(edit self, shining: Light?) {
   @light = shining
+  @message = :usual
+}
+
+// Puts away the light, and whichever note is showing. That's also how a hint ends, and how a
+// question is turned down.
+fn Game.dismiss(edit self) {
+  @light = none
   @message = :usual
 }
 
@@ -433,48 +447,57 @@ fn Game.hint(edit self, page_count: Size) {
 
 pub fn Game.is_hinting(self) -> Bool { @message is :nudge(_) | :answer(_) }
 
-pub fn Game.question(self) -> Question? {
-  if @message is :confirming(question) { question } else { none }
+// The departure that the student is being asked about.
+pub fn Game.question(self) -> Departure? {
+  if @message is :confirming(departure) { departure } else { none }
 }
 
-// Any way of leaving drops the kept puzzle.
 pub fn Game.has_kept_work(self) -> Bool { @kept is some(other) and other.has_unfinished_work() }
 
+// The kept puzzle's work counts too, since quitting loses it, and a puzzle that's left takes its
+// place. Going back loses neither, so that never asks.
 pub fn Game.asks_before_leaving(self) -> Bool { @current.has_unfinished_work() or @has_kept_work() }
 
-fn Game.ask_or_leave(edit self, question: Question) {
+fn Game.ask_or_leave(edit self, departure: Departure, was_in_digit_run: Bool) {
   @chooser = none
-  if @asks_before_leaving() { @message = :confirming(question) } else { @leave(question.departure) }
-}
-
-fn Game.leave(edit self, departure: Departure) {
-  match departure {
-    :quit => @has_quit = true
-    :start(wanted) => @switch_to(Attempt.new(edit @rng, wanted, @current.choice))
-    :choose(chosen) => @switch_to(Attempt.new(edit @rng, @current.level, chosen))
+  if @asks_before_leaving() {
+    @message = :confirming(departure)
+    return
   }
+
+  // Digits in a row are likely a slip, such as a chair's number, so they only pass through the
+  // puzzles in between.
+  is_digit = departure is :jump(_)
+  @leave(departure, is_passing: is_digit and was_in_digit_run)
+  @is_in_digit_run = is_digit
 }
 
-// Digits in a row are likely a slip, such as a chair's number, so they keep the puzzle that the
-// first of them left.
-fn Game.jump(edit self, wanted: Level, is_in_digit_run: Bool) {
-  kept_before = @kept
-  @ask_or_leave(Question { departure: :start(wanted), needs_yes: false })
-  if @message is :confirming(_) { return }
-  if is_in_digit_run { @kept = kept_before }
-  @is_in_digit_run = true
+// Keeps the puzzle that was showing, unless the student was only passing through it.
+fn Game.leave(edit self, departure: Departure, is_passing: Bool = false) {
+  fresh = match departure {
+    :quit => {
+      @has_quit = true
+      return
+    }
+    :same_level => Attempt.new(edit @rng, @current.level, @current.choice)
+    :jump(wanted) => Attempt.new(edit @rng, wanted, @current.choice)
+    :next_level => Attempt.new(edit @rng, @current.level.next(), @current.choice)
+    :choose(chosen) => Attempt.new(edit @rng, @current.level, chosen)
+  }
+
+  @switch_to(fresh, kept: if is_passing { @kept } else { @current })
 }
 
 fn Game.go_back(edit self) {
   if @kept is some(other) {
-    @switch_to(other)
+    @switch_to(other, kept: @current)
     @message = if @is_solved() { :solved } else { :returned }
   } else {
     @message = :nothing_kept
   }
 }
 
-// Keeps the puzzle that was showing, but not its hint, light or question.
-fn Game.switch_to(edit self, take next: Attempt) {
-  self = Game { rng: @rng, current: next, kept: @current, has_quit: @has_quit }
+// No hint, light or question carries over from one puzzle to another.
+fn Game.switch_to(edit self, take next: Attempt, take kept: Attempt?) {
+  self = Game { rng: @rng, current: next, kept, has_quit: @has_quit }
 }

@@ -50,7 +50,7 @@ test "leaving asks first, but only if there's work to lose" {
   expect not after([:seat(1), :leave(:quit), :leave(:quit)]).has_quit
   expect after([:seat(1), :leave(:quit), :confirm]).has_quit
   expect not after([:seat(1), :leave(:quit), :move(:left), :confirm]).has_quit
-  expect after([:seat(1), :leave(:start(:household)), :confirm]).current.level == :household
+  expect after([:seat(1), :leave(:jump(:household)), :confirm]).current.level == :household
 }
 
 test "whatever one key does to the work so far, undo or redo restores it" (actions: List<Action>) {
@@ -65,8 +65,8 @@ test "whatever one key does to the work so far, undo or redo restores it" (actio
     before = played
     played.act(action)
     if played.has_quit or played.current.puzzle != before.current.puzzle {
-      question = before.question() else panic("it didn't ask")
-      expect action == if question.needs_yes { :say_yes } else { :confirm }
+      asked = before.question() else panic("it didn't ask")
+      expect action == if asked.needs_yes() { :say_yes } else { :confirm }
       return
     }
 

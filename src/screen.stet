@@ -196,8 +196,8 @@ fn page_label(page: Int, count: Int) -> Text {
 // Draws the label and any choice of patterns, and after them, as many of the keys as fit.
 fn draw_keys(edit frame: Frame, played: Game, label: Str) {
   always: List<(Str, Str)> = [("?", "help")]
-  keys: List<(Str, Str)> = if played.question() is some(question) {
-    [(if question.needs_yes { "y" } else { "Enter" }, "go ahead"), ("Esc", "stay")]
+  keys: List<(Str, Str)> = if played.question() is some(departure) {
+    [(if departure.needs_yes() { "y" } else { "Enter" }, "go ahead"), ("Esc", "stay")]
   } else if played.light is not none {
     [
       ("Space", "from here"),

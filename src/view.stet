@@ -3,7 +3,7 @@ import unicode
 import extra/term_ui as ui
 import extra/tui { Event, Key }
 import ./chooser
-import ./game { Action, Chooser, Game, Question }
+import ./game { Action, Chooser, Departure, Game }
 import ./help
 import ./level
 import ./screen
@@ -56,13 +56,13 @@ fn action_for_event(played: Game, event: Event, columns: Int, rows: Int) -> Acti
 // A window that's too small doesn't show the tree, the chooser or a question about leaving.
 fn is_safe_unseen(played: Game, action: Action) -> Bool {
   action is :toggle_help | :go_back
-    or (action is :leave(:quit | :start(_)) | :jump(_) | :confirm
+    or (action is :leave(:quit | :same_level | :jump(_)) | :confirm
       and not played.asks_before_leaving())
 }
 
 // At a question, a letter or a digit is only ever an answer.
-fn answer_for(asked: Question, typed: Char) -> Action {
-  if asked.needs_yes and typed == 'y' { :say_yes } else { :dismiss }
+fn answer_for(asked: Departure, typed: Char) -> Action {
+  if asked.needs_yes() and typed == 'y' { :say_yes } else { :dismiss }
 }
 
 fn chooser_action_for(open: Chooser, key: Key) -> Action? {
@@ -92,12 +92,12 @@ fn action_for(played: Game, key: Key) -> Action? {
     :char('?') => :toggle_help
     :char('u') => :undo
     :char('U') => :redo
-    :char('n') => :leave(:start(played.current.level))
+    :char('n') => :leave(:same_level)
     :char('<') => :go_back
     :char('q') => :leave(:quit)
     :char('0') => :open_chooser
     :char(digit) if digit.is_digit() =>
-      :jump(level.numbered(try level.Number.of(try digit.to_digit(10))))
+      :leave(:jump(level.numbered(try level.Number.of(try digit.to_digit(10)))))
     :char(letter) => {
       guest = try played.current.puzzle.party.guests.find_where(
         each_guest => each_guest.key() == letter.lower_ascii()
