@@ -66,7 +66,7 @@ The proofs are about the puzzle and the state of play. The words, the drawing, a
 - Until the puzzle is solved, undo takes back each change in turn, as far as the blank tree, and redo puts each back exactly. Only a new change to that puzzle ends what can be redone in it. That the note names the right change is only tested.
 - Starting another puzzle or going back keeps the one that was showing, in place of any that was kept before. The exception is a level's digit straight after one that started a puzzle without a question, which leaves the kept puzzle alone. Nothing else changes it. That a key which does nothing comes between two digits is only tested.
 - Going back shows the kept puzzle just as you left it: its level, choice of patterns, tree, guests, remarks, seats, guesses, cursor, chosen remark, undo and redo. It has the toast if it's solved, and never a hint, a light or a question. Going back uses up none of a seed's fresh puzzles.
-- If either puzzle is unsolved and has a seat, a guess or something to redo, the game asks before it quits or starts another, and only goes ahead if you agree while the question is up. A puzzle that's solved, or that you've only studied, can be dropped without a question, and Ctrl-C never asks. That the question says truly what would be lost is only tested.
+- If either puzzle is unsolved and has a seat, a guess or something to undo or redo, the game asks before it quits or starts another, and only goes ahead if you agree while the question is up. A puzzle that's solved, or that you've only studied, can be dropped without a question, and Ctrl-C never asks. That the question says truly what would be lost is only tested.
 - Repeating the action that raised a question never agrees to it, and turning a question down changes neither puzzle. Which keys do those things, and that Enter can't agree to the chooser's question, are only tested.
 
 ## What's only tested

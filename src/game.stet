@@ -111,9 +111,10 @@ spec fn Game.is_same_puzzle(self, before: Game) -> Bool {
   @current.puzzle == before.current.puzzle and @has_quit == before.has_quit
 }
 
-// Something is written on an unsolved tree, or could be put back.
+// Something is written on an unsolved tree, or undo or redo could put something back on it.
 spec fn is_worth_keeping(work: Attempt) -> Bool {
-  (not work.board.is_blank() or work.future.size > 0) and not work.is_solved()
+  (not work.board.is_blank() or work.history.size > 0 or work.future.size > 0)
+    and not work.is_solved()
 }
 
 spec fn Game.is_untouched(self, before: Game) -> Bool {
