@@ -1,4 +1,6 @@
 // The state of play, and what the student can do to it. This module knows nothing about the screen.
+part game_rules
+
 import random { Rng }
 import ./attempt { Attempt, Change, Revision }
 import ./board { Guess, a_wrong_seating_shows }
@@ -106,193 +108,36 @@ pub fn Game.playing(take puzzle: Puzzle, level: Level, take rng: Rng) -> Game {
 
 pub fn Game.is_solved(self) -> Bool { @current.is_solved() }
 
-// The student has neither quit nor moved on.
-spec fn Game.is_same_puzzle(self, before: Game) -> Bool {
-  @current.puzzle == before.current.puzzle and @has_quit == before.has_quit
-}
-
-// Something is written on an unsolved tree, or undo or redo could put something back on it.
-spec fn is_worth_keeping(work: Attempt) -> Bool {
-  (not work.board.is_blank() or work.history.size > 0 or work.future.size > 0)
-    and not work.is_solved()
-}
-
-spec fn Game.is_untouched(self, before: Game) -> Bool {
-  @is_same_puzzle(before)
-    and @current.board == before.current.board
-    and @current.history == before.current.history
-    and @current.future == before.current.future
-}
-
-// The two have the same work in them, but one change is undone in `earlier` and made in `later`.
-spec fn is_one_change_apart(earlier: Game, change: Change, later: Game) -> Bool {
-  later.is_same_puzzle(earlier)
-    and later.current.history
-      == earlier.current.history + [Revision { change, board: earlier.current.board }]
-    and earlier.current.future
-      == later.current.future + [Revision { change, board: later.current.board }]
-}
-
-spec fn departure_asked_for(before: Game, action: Action) -> Departure? {
-  match (action, before.message) {
-    (:leave(departure), _) => departure
-    (:confirm | :say_yes, :confirming(departure)) => departure
-    (:confirm, _) if before.is_solved() => :next_level
-    else => none
-  }
-}
-
-spec fn agrees_to(asked: Departure, action: Action) -> Bool {
-  match asked {
-    :quit | :same_level | :jump(_) => action is :confirm
-    :next_level | :choose(_) => action is :say_yes
-  }
-}
-
+// game_rules.stet spells out each of these claims, in the same order.
 pub fn Game.act(edit self, action: Action) {
   spec before = old self
-  spec is_agreed = before.message is :confirming(asked) and agrees_to(asked, action)
-  spec asked_for = departure_asked_for(before, action)
-  spec departure_taken = if is_agreed or not before.asks_before_leaving() {
-    asked_for
-  } else {
-    none
-  }
 
-  // Unfinished work, in either puzzle, is only left behind by two actions in a row: one to leave,
-  // and one to agree. Going back only swaps the two.
-  spec has_work =
-    is_worth_keeping(before.current) or (before.kept is some(other) and is_worth_keeping(other))
-  claim if has_work and not is_agreed and action is not :go_back {
-    @is_same_puzzle(before) and @kept == before.kept
-  }
+  claim leaves_work_only_if_agreed(before, action, self)
+  claim asks_without_leaving(before, action, self)
+  claim repeating_never_agrees(action, self)
+  claim turning_down_changes_nothing(before, action, self)
 
-  claim if @message is :confirming(asked) {
-    asked_for == asked and not is_agreed and @is_untouched(before)
-  }
+  claim starts_the_level_asked_for(before, action, self)
+  claim changes_choice_only_if_asked(before, action, self)
+  claim follows_runs_of_digits(before, action, self)
+  claim keeps_the_puzzle_that_is_left(before, action, self)
+  claim goes_back_to_what_was_kept(before, action, self)
 
-  // Doing the same again never agrees to the question that's showing.
-  claim if @message is :confirming(asked) { not agrees_to(asked, action) }
+  claim seats_any_guest_who_suits(before, action, self)
+  claim guessing_seats_nobody(before, action, self)
+  claim records_each_change(before, action, self)
+  claim undoes_one_change(before, action, self)
+  claim redoes_one_change(before, action, self)
+  claim leaving_writes_nothing(before, action, self)
+  claim other_actions_leave_the_work(before, action, self)
 
-  // Turning a question down changes neither puzzle, not even a cursor.
-  claim if action is :dismiss {
-    @current == before.current and @kept == before.kept and @message is not :confirming(_)
-  }
-
-  // A run of digits starts when one leaves without a question, and lasts only while they do.
-  claim @is_in_digit_run == (action is :leave(:jump(_)) and departure_taken is not none)
-
-  // A puzzle is kept just as it was left, and nothing that's done to the other one changes it. One
-  // that's only passed in a run of digits doesn't take its place.
-  spec is_passed = action is :leave(:jump(_)) and before.is_in_digit_run
-  spec is_going_back = action is :go_back and before.kept is not none
-  claim if is_going_back or (departure_taken is not none | some(:quit) and not is_passed) {
-    @kept == before.current
-  } else {
-    @kept == before.kept
-  }
-
-  // Going back shows just what was kept, with no question, and uses up none of the fresh puzzles.
-  claim if action is :go_back {
-    @has_quit == before.has_quit
-      and identical(@rng, before.rng)
-      and if before.kept is some(other) {
-        @current == other
-          and @light is none
-          and @message == if other.is_solved() { :solved } else { :returned }
-      } else {
-        @current == before.current and @message is :nothing_kept
-      }
-  }
-
-  // Each change to the tree is recorded, and ends what can be redone.
-  claim if action is :seat(_) | :pencil(_) | :clear {
-    @is_untouched(before)
-      or (not before.is_solved()
-        and @is_same_puzzle(before)
-        and @current.board != before.current.board
-        and @current.history.last() is some(latest)
-        and latest.board == before.current.board
-        and @current.history == before.current.history + [latest]
-        and @current.future.size == 0)
-  }
-
-  // Undo takes back just the latest change, and redo puts back just the one that was last undone.
-  claim if action is :undo {
-    if before.is_solved() or before.current.history.size == 0 {
-      @is_untouched(before)
-    } else {
-      @message is :undone(change) and is_one_change_apart(self, change, before)
-    }
-  }
-
-  claim if action is :redo {
-    if before.is_solved() or before.current.future.size == 0 {
-      @is_untouched(before)
-    } else {
-      @message is :redone(change) and is_one_change_apart(before, change, self)
-    }
-  }
-
-  // Nothing else changes it, so a hint never seats anyone.
-  claim if action is not :seat(_)
-      | :pencil(_)
-      | :clear
-      | :undo
-      | :redo
-      | :leave(_)
-      | :go_back
-      | :confirm
-      | :say_yes {
-    @is_untouched(before)
-  }
-
-  claim if action is :leave(_) | :confirm | :say_yes {
-    @is_untouched(before) or @has_quit or @current.board.is_blank()
-  }
-
-  // A fresh puzzle is on the level that was asked for. A new choice stays on the same one.
-  claim match departure_taken {
-    some(:same_level | :choose(_)) => @current.level == before.current.level
-    some(:jump(wanted)) => @current.level == wanted
-    some(:next_level) => @current.level == before.current.level.next()
-    some(:quit) | none => true
-  }
-
-  // Going back aside, the choice only changes when the student asks for another.
-  claim if departure_taken is some(:choose(chosen)) {
-    @current.choice == chosen and @current.board.is_blank()
-  } else {
-    is_going_back or @current.choice == before.current.choice
-  }
-
-  // A guess never seats anyone either, or makes them stand.
-  claim if action is :pencil(_) { @current.board.seats == before.current.board.seats }
-
-  // A hint never outlasts the seating that it was reasoned from.
-  claim if @message is :nudge(_) | :answer(_) {
-    @current.puzzle == before.current.puzzle and @current.board == before.current.board
-  }
-
-  // The answer only comes after the nudge's last page, and starts on its own first.
-  claim if @message is :answer(_) and before.message is not :answer(_) {
-    before.message is :nudge(_)
-      and action is :hint(page_count)
-      and before.hint_page + 1 >= page_count
-      and @hint_page == 0
-  }
-
-  // A guest can always be put in a chair that suits them.
-  claim if action is :seat(guest)
-      and not before.is_solved()
-      and before.current.suits_cursor(guest) {
-    @current.board.seats[guest] == before.current.cursor
-  }
+  claim hint_ends_with_its_seating(before, self)
+  claim answer_follows_the_nudge(before, action, self)
 
   was_in_digit_run = replace(edit @is_in_digit_run, false)
 
-  // These notes last for just one action, so that a later key can't answer a question by accident.
-  // That holds for every action: Enter has to put back a question that's waiting for y.
+  // Every action ends these notes. A question is among them, so that a later key can't answer it by
+  // accident. Only Enter puts it back, if it's waiting for y.
   question = @question()
   if @message is :confirming(_) | :unsuitable(_, _) | :occupied(_) | :returned | :nothing_kept {
     @message = :usual
