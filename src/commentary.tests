@@ -1,4 +1,5 @@
 import random
+import ./keyboard { right }
 import ./kinship { Pattern }
 import ./level { Level }
 import ./phrases
@@ -39,8 +40,6 @@ test "the toast tells who the father really was" {
   expect current(played).body
     .starts_with("So Bo, whom Ada calls “father”, is her father's brother.")
 }
-
-const right = "\x1b[C"
 
 test "Tab explains each remark in its speaker's pattern, and says truly how its guests are seated" {
   seed = each(0..4)

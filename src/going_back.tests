@@ -1,16 +1,15 @@
 // Going back to the puzzle that was last left, as it's seen on the screen.
 import random
 import ./game { Game }
+import ./keyboard { down, every_key, left, right }
 import ./level { Level }
 import ./read_screen {
-  every_key, guests_on, press, read_chart, read_guests, read_note, read_remarks, rules, shows,
-  writing_on,
+  guests_on, press, read_chart, read_guests, read_note, read_remarks, rules, shows, writing_on,
 }
 import ./read_tree { Grid }
 import ./samples { winning_keys }
 import ./student { chairs_marked, fresh_game }
 
-const right = "\x1b[C"
 const back_heading = "Back to the puzzle that you left"
 
 // The tree, the guests and the remarks.
@@ -58,7 +57,7 @@ test "a solved puzzle comes back with its toast, and can't be changed" {
 
 test "each puzzle keeps its own seats, guesses, cursor, undo and redo" {
   var played = fresh_game(1, :household)
-  asked = press(edit played, "b{right}{right}W\x1b[Deun")
+  asked = press(edit played, "b{right}{right}W{left}eun")
   expect read_note(asked).heading == "Start another puzzle?"
   _ = press(edit played, "\rt")
 
@@ -225,18 +224,18 @@ fn work_in(take played: Game) -> Work {
   Work { screen, undone: trees_after(played, "u"), redone: trees_after(played, "U") }
 }
 
-const playing_keys = "b|e|m|o|t|w|E|M|O|T|x|u|u|U|\x1b[C|\x1b[B|\t| |h|hh|q|n|<|<|<|n\r|2\r|01\ry"
+const playing_keys = "b|e|m|o|t|w|E|M|O|T|x|u|u|U|{right}|{down}|\t| |h|hh|q|n|<|<|<|n\r|2\r|01\ry"
 
 test "whatever is done in between, < brings back the work that was left" (seed: u32) {
   var played = fresh_game(seed, :household), rng = random.new(seed)
-  var left: Work? = none
+  var kept: Work? = none
   choices = playing_keys.split('|').list()
   for _ in 0..40 {
     (keys, before) = (choices[rng.below(choices.size)], played)
     _ = press(edit played, keys)
-    if keys == "<" { expect work_in(played) == (left else work_in(before)) }
+    if keys == "<" { expect work_in(played) == (kept else work_in(before)) }
     if played.has_quit { return }
-    if played.current.puzzle != before.current.puzzle { left = work_in(before) }
+    if played.current.puzzle != before.current.puzzle { kept = work_in(before) }
   }
 }
 
@@ -265,7 +264,7 @@ test "any key but 1 to 8 ends a run of digits, even one that does nothing" {
   for key in every_key() { expect_right_puzzle_kept(played, ["1", key, "1", "2"], size) }
 }
 
-const leaving_keys = "1|1|1|2|2|3|9|0|n|\r|\r|y|<|?|\x1b|\x1b[C|E|O|u"
+const leaving_keys = "1|1|1|2|2|3|9|0|n|\r|\r|y|<|?|\x1b|{right}|E|O|u"
 
 test "whatever is typed, only a run of digits drops the puzzle that was showing" (seed: u32) {
   var rng = random.new(seed)

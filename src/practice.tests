@@ -1,5 +1,6 @@
 // Playing with a choice of patterns, as it's seen on the screen.
 import ./game { Game }
+import ./keyboard { every_key, right }
 import ./kinship { Pattern }
 import ./level { Level }
 import ./read_screen { press, read_chart, read_guests, read_note, read_remarks, shows, writing_on }
@@ -164,7 +165,7 @@ test "with no choice, none is shown, and the old seatings still win" {
   )
   var played = fresh_game(1, level)
   grid =
-    press(edit played, names.words().map(name => name.first_bytes(1).lower_ascii()).join("\x1b[C"))
+    press(edit played, names.words().map(name => name.first_bytes(1).lower_ascii()).join(right))
   expect read_note(grid).heading == "♥ Everyone is seated! ♥" and sides(grid) == [pattern, pattern]
   expect read_chart(grid).looks.map(look => look.writing).join(" ") == names
   expect shown_choice(grid) is none
@@ -191,7 +192,7 @@ fn picks_on(grid: Grid) -> List<Text> {
 // On level 1, seed 1, Bea is in chair 1, and U would put Emil in chair 2.
 fn game_with_work() -> Game {
   var played = fresh_game(1, :household)
-  _ = press(edit played, "b\x1b[Ceu")
+  _ = press(edit played, "b{right}eu")
   played
 }
 
@@ -237,9 +238,8 @@ test "whatever is typed in the chooser, Esc leaves the game just as it was" {
   _ = press(edit played, "h")
   before = played
 
-  // Enter and Esc leave the chooser, and Ctrl-C and Ctrl-Z are the terminal's.
-  key = each(List.filled_by(128, byte => "{Char(u8(byte))}") + ["\x1b[C", "\x1b[Z", "\x1b[3~"])
-  if key is "\r" | "\n" | "\x1b" | "\x03" | "\x1a" { return }
+  key = each(every_key())
+  if key is "\r" | "\n" | "\x1b" { return }  // These leave the chooser.
   _ = press(edit played, "05{key}")
   expect played.current.board == before.current.board
   expect picks_on(press(edit played, key)) == ["Crow"]

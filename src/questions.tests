@@ -1,6 +1,7 @@
 // The question before work is left behind, and what each key does while it shows.
 import ./game { Game }
-import ./read_screen { every_key, guests_on, press, read_note, shows, writing_on }
+import ./keyboard { backspace, every_key, left, right }
+import ./read_screen { guests_on, press, read_note, shows, writing_on }
 import ./read_tree { Grid }
 import ./samples { winning_keys }
 import ./student { fresh_game }
@@ -45,7 +46,7 @@ test "n and Enter at “Quit?” don't start another puzzle" {
 
 test "y at “Quit?” doesn't seat Yara, and Y doesn't pencil her in" {
   var played = fresh_game(9, :household)
-  for keys in ["m\x1b[C\x1b[Czuqy", "qY"] {
+  for keys in ["m{right}{right}zuqy", "qY"] {
     declined = press(edit played, keys)
     expect not played.has_quit and not is_asking(declined)
     expect writing_on(declined) == ["Max", "", "", "", ""]
@@ -163,7 +164,7 @@ test "a tree that x has cleared is asked about, since u can put its guest back" 
 
 test "Backspace at a question clears the cursor's chair, which ends what can be redone" {
   var played = fresh_game(1, :household)
-  cleared = press(edit played, "b\x1b[Ceu\x1b[Dq\x7f")
+  cleared = press(edit played, "b{right}eu{left}q{backspace}")
   expect not is_asking(cleared) and writing_on(cleared) == ["", "", "", "", ""]
   expect press(edit played, "U") == cleared
   expect writing_on(press(edit played, "u")) == ["Bea", "", "", "", ""]

@@ -15,13 +15,6 @@ pub fn press(edit played: Game, keys: Str, size: (Int, Int) = (80, 24)) -> Grid 
   cells(session.render((edit provider) => with ui.View = edit provider { view.show(edit played) }))
 }
 
-// The keys of one byte, but for the terminal's Ctrl-C and Ctrl-Z. Then the arrows, Shift-Tab,
-// Delete, F1 and two letters from outside ASCII.
-pub fn every_key() -> List<Text> {
-  List.filled_by(128, byte => "{Char(u8(byte))}").filter(key => key is not "\x03" | "\x1a")
-    + ["\x1b[A", "\x1b[B", "\x1b[C", "\x1b[D", "\x1b[Z", "\x1b[3~", "\x1bOP", "é", "Ж"]
-}
-
 // Presses h, and again for as long as the bottom row says that there's more. Returns each screen.
 pub fn turn_pages(edit played: Game, size: (Int, Int)) -> List<Grid> {
   var pages = List<Grid>()

@@ -3,6 +3,7 @@ import random
 import ./choice { Choice }
 import ./family { Family, one_family_tree }
 import ./game { Game }
+import ./keyboard { right }
 import ./kinship { Kin, Pattern }
 import ./party { Guest, Party, Remark }
 import ./puzzle { Puzzle }
@@ -45,7 +46,7 @@ pub fn sample_puzzle() -> Puzzle {
 pub fn sample_game() -> Game { Game.playing(sample_puzzle(), :iroquois, random.new(1)) }
 
 // These win level 1, seed 1.
-pub const winning_keys = "b\x1b[Ce\x1b[Cw\x1b[Cr\x1b[Co"
+pub const winning_keys = "b{right}e{right}w{right}r{right}o"
 
 pub fn choice_of(picks: [Pattern]) -> Choice {
   var chosen = choice.usual_climb

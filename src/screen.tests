@@ -1,6 +1,7 @@
 // These tests play from the screen alone, and judge it by the textbook.
 import random
 import ./glossary
+import ./keyboard { left, right }
 import ./level
 import ./read_screen {
   press, read_chairs, read_chart, read_guests, read_note, read_remarks, rules, turn_pages,
@@ -141,7 +142,7 @@ test "from any chair, the light goes through every term, and stars just those th
 
 test "every guess on a chair can be read, even when the chair has room for only four" {
   var played = fresh_game(1, :mingling)
-  grid = press(edit played, "\x1b[DABCELM")
+  grid = press(edit played, "{left}ABCELM")
   expect read_chart(grid).looks[19].writing == "abce…"
   expect "{read_note(grid).heading} {read_note(grid).body}".contains("Lena? Mei?)")
 }
@@ -161,7 +162,7 @@ test "no note is cut short, however many guesses or lit chairs it lists" {
   size = each(smallest_window(played), (80, 24))
   everyone = played.current.puzzle.party.guests.map(guest => guest.name.first_bytes(1)).join("")
   for _ in played.current.puzzle.solution {
-    for keys in [everyone, "u", "U", ".", "/", "h", "h", "\x1b", "\t\x1b[C"] {
+    for keys in [everyone, "u", "U", ".", "/", "h", "h", "\x1b", "\t{right}"] {
       pages: List<Grid> = if keys == "h" {
         turn_pages(edit played, size)
       } else {
@@ -286,7 +287,7 @@ test "with Crow or Omaha in a pair, the longest notes leave the tree and its pat
   var played = fresh_game(each(0..8), :mingling, picks)
   (reader, size) = (study(edit played), smallest_window(played))
   everyone = reader.guests.map(guest => guest.name.first_bytes(1)).join("")
-  _ = press(edit played, "\x1b[D\x1b[D{everyone}")
+  _ = press(edit played, "{left}{left}{everyone}")
   solution = reader.seatings()[0]
   for clue in reader.clues {
     var seated = copy played

@@ -1,6 +1,7 @@
 // A student who has just the screen and the textbook to go on.
 import random { Rng }
 import ./game { Game }
+import ./keyboard { right }
 import ./kinship { Pattern }
 import ./level { Level }
 import ./read_screen {
@@ -108,7 +109,7 @@ pub fn keys_to_reach(grid: Grid, chair: Size) -> Text {
   looks = read_chart(grid).looks
   expect looks.count(look => look.has_cursor) == 1
   cursor = looks.find_where(look => look.has_cursor) else panic("there's no cursor")
-  "\x1b[C".repeat((chair - cursor).floor_mod(looks.size))
+  right.repeat((chair - cursor).floor_mod(looks.size))
 }
 
 // Moves to a chair and types a guest's initial. Returns the screen.

@@ -1,13 +1,10 @@
 // A Session runs the view with no terminal.
 import random
 import ./commentary
+import ./keyboard { backspace, delete, down, every_key, left, page_down, right, shift_tab, up }
 import ./read_screen { bottom_row, press, read_chart, read_note }
 import ./samples { sample_game }
 import ./student { chairs_marked, fresh_game }
-
-const right = "\x1b[C"
-const shift_tab = "\x1b[Z"
-const page_down = "\x1b[6~"
 
 // Returns the text on the screen after these keys are typed.
 fn type_keys(edit played: Game, keys: Str, size: (Int, Int) = (80, 24)) -> Text {
@@ -195,24 +192,22 @@ test "no one key loses work: the seating stays, or u or U brings it back" {
   _ = type_keys(edit played, "Db{right}")
   before = played
 
-  // These are all the keys of one byte but Ctrl-C and Ctrl-Z, which are the terminal's.
-  byte = u8(each(0..128))
-  if byte is 3 | 26 { return }
-  _ = type_keys(edit played, "{Char(byte)}".repeat(if byte is 'q' | 'n' { 2 } else { 1 }))
+  key = each(every_key())
+  _ = type_keys(edit played, key.repeat(if key is "q" | "n" { 2 } else { 1 }))
   expect not played.has_quit and played.current.puzzle == before.current.puzzle
   if played.current.board != before.current.board {
-    _ = type_keys(edit played, if byte == 'u' { "U" } else { "u" })
+    _ = type_keys(edit played, if key == "u" { "U" } else { "u" })
   }
 
   expect played.current.board == before.current.board
 }
 
 test "the other arrows move, and Backspace and Delete clear" {
-  expect screen_after("\x1b[B\x1b").contains("Chair 4:")
-  expect screen_after("\x1b[B\x1b[A\x1b").contains("Chair 1:")
-  expect screen_after("\x1b[D\x1b").contains("Chair 6:")
-  expect screen_after("b\x7f") == screen_after("bx")
-    and screen_after("b\x1b[3~") == screen_after("bx")
+  expect screen_after("{down}\x1b").contains("Chair 4:")
+  expect screen_after("{down}{up}\x1b").contains("Chair 1:")
+  expect screen_after("{left}\x1b").contains("Chair 6:")
+  expect screen_after("b{backspace}") == screen_after("bx")
+    and screen_after("b{delete}") == screen_after("bx")
 }
 
 test "n gives a fresh puzzle of the same level each time" {
@@ -305,7 +300,7 @@ test "a new change ends what can be redone" {
 
 // A few keys of each kind. Most are u, U or a change, so that they often follow each other.
 const editing_keys =
-  "u|u|u|U|U|U|b|d|a|B|D|x|\x1b[C|\x1b[B|\t| |h|??|\x1b|\r|q\x1b|n\x1b|05xu\x1b|05\r\x1b"
+  "u|u|u|U|U|U|b|d|a|B|D|x|{right}|{down}|\t| |h|??|\x1b|\r|q\x1b|n\x1b|05xu\x1b|05\r\x1b"
 
 test "u and U step along the trees that the student has made, and only a change drops any" (
   seed: u32,
