@@ -5,7 +5,7 @@ import ./level { Level }
 import ./phrases
 import ./read_hint { true_tie }
 import ./read_meaning { expect_explained, read_meaning, sentences }
-import ./read_screen { press, read_chart, read_note }
+import ./read_screen { press, read_chart, read_light, read_note }
 import ./samples { sample_game, sample_party, sample_solution, seat_at }
 import ./student { fresh_game, keys_to_reach, study }
 import ./textbook { paths_called, shortest_path, spell_out, term_for_path }
@@ -61,9 +61,8 @@ test "the light's term is explained in the patterns of those who might say it" {
   patterns = Set.of(chairs.map(chair => chair.pattern)).keys()
   for chair in chairs {
     for (keys, speakers) in [(".", List.filled(1, chair.pattern)), ("/", copy patterns)] {
-      shown = read_note(press(edit played, keys))
-      term = shown.heading.replace("”", "“").split_text("“").get(1) else panic("there's no term")
-      expect_explained(shown.body, speakers, term)
+      grid = press(edit played, keys)
+      expect_explained(read_note(grid).body, speakers, read_light(grid).term)
     }
 
     _ = press(edit played, "\x1b{right}")

@@ -141,8 +141,9 @@ fn follow_deduction(
   found.clues
 }
 
-// Seats some guests at random, and then follows hints to the end. Returns each answer's remarks.
-fn follow_hints(edit played: Game, reader: Student, seed: Int) -> List<List<Clue>> {
+// Seats some guests at random, and then checks and follows each hint until the puzzle is won.
+// Returns each answer's remarks.
+fn check_every_hint(edit played: Game, reader: Student, seed: Int) -> List<List<Clue>> {
   var rng = random.new(seed), answers = List<List<Clue>>()
   solution = reader.seatings()[0]
   _ = reader.seat_at_random(edit played, edit rng, seed % 3 * solution.size / 3)
@@ -166,7 +167,7 @@ test "each sentence of a hint is true, and each term is explained in its speaker
   for seed in 0..9 {
     var played = fresh_game(seed, level)
     reader = study(edit played)
-    for clues in follow_hints(edit played, reader, seed) {
+    for clues in check_every_hint(edit played, reader, seed) {
       longest = max(longest, clues.size)
       if clues.any(clue => reader.patterns_of(clue.speaker) != reader.patterns_of(clue.subject)) {
         has_crossed_families = true
@@ -187,7 +188,7 @@ test "in Crow and Omaha too, each sentence of a hint is true, and hints lead to 
     skewed_picks(seed),
   )
   reader = study(edit played)
-  _ = follow_hints(edit played, reader, seed)
+  _ = check_every_hint(edit played, reader, seed)
 }
 
 // Seats guests in this order on level 5, seed 1, by their names and their chairs' numbers.

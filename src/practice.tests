@@ -3,7 +3,9 @@ import ./game { Game }
 import ./keyboard { every_key, right }
 import ./kinship { Pattern }
 import ./level { Level }
-import ./read_screen { press, read_chart, read_guests, read_note, read_remarks, shows, writing_on }
+import ./read_screen {
+  press, read_chart, read_guests, read_light, read_note, read_remarks, shows, writing_on,
+}
 import ./read_tree { Grid, text_of }
 import ./student { Student, chairs_marked, fresh_game, keys_to_reach, study }
 import ./textbook { shortest_path }
@@ -22,7 +24,7 @@ fn shown_choice(grid: Grid) -> Text? {
 }
 
 // Does as the hints say until the puzzle is won. Returns the screen.
-fn follow_hints(edit played: Game) -> Grid {
+fn win_by_hints(edit played: Game) -> Grid {
   var grid = press(edit played, "")
   for _ in read_chart(grid).chairs {
     name = read_note(press(edit played, "hhh")).heading.trim_prefix("Hint: ")
@@ -38,7 +40,7 @@ test "a choice lasts through n, the digits and a win, and the screen says so" {
   var played = fresh_game(each(0..2), :in_laws, [:omaha, :hawaiian])
   for (keys, guest_count) in [("", 14), ("n", 14), ("7", 18), ("3", 8), ("\r", 10), ("8", 20)] {
     if keys == "\r" {
-      expect shown_choice(follow_hints(edit played)) == "Omaha, Hawaiian"
+      expect shown_choice(win_by_hints(edit played)) == "Omaha, Hawaiian"
     }
 
     grid = press(edit played, keys)
@@ -94,24 +96,26 @@ fn terms_that_light(take played: Game, from: Size, to: Size) -> List<Text> {
   _ = press(edit played, keys_to_reach(grid, from))
   for _ in read_chart(grid).chairs {
     grid = press(edit played, ".")
-    term = read_note(grid).heading.replace("”", "“").split_text("“").get(1) else panic("no term")
-    if chairs_marked(grid, '*').has(to) { terms.push_unique(term) }
+    if chairs_marked(grid, '*').has(to) { terms.push_unique(read_light(grid).term) }
   }
 
   terms
 }
 
-fn spouse_of(reader: Student, chair: Size) -> Size? {
+// The first chair that one of these paths leads to.
+fn relative_of(reader: Student, chair: Size, paths: [Str]) -> Size? {
   List
     .filled_by(reader.chairs.size, other => Size(other))
-    .first_where(other => shortest_path(reader.chairs, chair, other) is some("H" | "W"))
+    .first_where(
+      other => shortest_path(reader.chairs, chair, other) is some(path) and paths.has(path)
+    )
 }
 
 test "on Crow level 5, a bride's father's sister's son is her father, and she is his daughter" {
   (found, reader, pair) = game_with(:iroquois, :crow, (seen, tie) => {
     tie.path == "FZS"
       and seen.chairs[tie.from].sex is :female
-      and spouse_of(seen, tie.from) is not none
+      and relative_of(seen, tie.from, ["H", "W"]) is not none
   })
 
   expect reader.guests.size == 12 and reader.clues.all(clue => clue.term != "cousin")
@@ -119,26 +123,20 @@ test "on Crow level 5, a bride's father's sister's son is her father, and she is
   expect terms_that_light(found, pair.to, pair.from) == ["daughter"]
 
   var played = found
-  toast = read_note(follow_hints(edit played)).body
+  toast = read_note(win_by_hints(edit played)).body
   expect toast.contains("father's sister's ") or toast.contains("mother's brother's ")
 }
 
 test "an Omaha mother's brother's daughter is a mother to the newlywed, and nothing to their partner" {
   (found, reader, pair) = game_with(:sudanese, :omaha, (seen, tie) => {
-    tie.path == "MBD" and spouse_of(seen, tie.from) is not none
+    tie.path == "MBD" and relative_of(seen, tie.from, ["H", "W"]) is not none
   })
 
-  partner = spouse_of(reader, pair.from) else panic("it's a newlywed")
+  partner = relative_of(reader, pair.from, ["H", "W"]) else panic("it's a newlywed")
   expect terms_that_light(found, pair.from, pair.to) == ["mother"]
   expect terms_that_light(found, pair.to, pair.from)
     == [if reader.chairs[pair.from].sex is :female { "daughter" } else { "son" }]
   expect terms_that_light(found, partner, pair.to).is_empty()
-}
-
-fn sister_of(reader: Student, chair: Size) -> Size? {
-  List
-    .filled_by(reader.chairs.size, other => Size(other))
-    .first_where(other => shortest_path(reader.chairs, chair, other) == "Z")
 }
 
 test "a brother and a sister, and their mother's brother's son" {
@@ -147,11 +145,11 @@ test "a brother and a sister, and their mother's brother's son" {
   (found, reader, pair) = game_with(:iroquois, pattern, (seen, tie) => {
     tie.path == "MBS"
       and seen.chairs[tie.from].sex is :male
-      and sister_of(seen, tie.from) is not none
+      and relative_of(seen, tie.from, ["Z"]) is not none
   })
 
   (brother, cousin) = (pair.from, pair.to)
-  sister = sister_of(reader, brother) else panic("he has one")
+  sister = relative_of(reader, brother, ["Z"]) else panic("he has one")
   said = [(brother, cousin), (sister, cousin), (cousin, brother), (cousin, sister)].flat_map(
     ((from, to)) => terms_that_light(found, from, to)
   )
@@ -264,7 +262,7 @@ test "in a window that's too small, 0 and the chooser's keys do nothing" {
 test "the last toast mentions 0, and after a win the chooser stays on its level" {
   var played = fresh_game(1, each(Level.household, Level.mingling))
   level = played.current.level
-  won = follow_hints(edit played)
+  won = win_by_hints(edit played)
   expect read_note(won).body.contains("or 0 to choose") == (level is :mingling)
   expect press(edit played, "06\x1b") == won
   expect shows(press(edit played, "06\r"), "Level {level.number()} of 8 · 0 of")
@@ -272,7 +270,7 @@ test "the last toast mentions 0, and after a win the chooser stays on its level"
 
 test "Enter after the last level gives another like it, and < brings back the toast" {
   var played = fresh_game(1, :mingling)
-  _ = follow_hints(edit played)
+  _ = win_by_hints(edit played)
   next = press(edit played, "\r")
   expect shows(next, "Level 8 of 8 · 0 of") and sides(next) == [:eskimo, :hawaiian]
   first = read_remarks(next)[0]

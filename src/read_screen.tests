@@ -65,6 +65,10 @@ pub fn read_chart(grid: Grid) -> SeenTree {
 
 pub fn shows(grid: Grid, text: Str) -> Bool { grid.any(row => text_of(row).contains(text)) }
 
+pub fn words_on(grid: Grid) -> Text { unwrap(grid.map(row => text_of(row))) }
+
+pub fn without_spaces(text: Str) -> Text { text.words().list().join("") }
+
 pub fn bottom_row(grid: Grid) -> Text { text_of(grid[grid.size - 1]).trim_end() }
 
 pub fn writing_on(grid: Grid) -> List<Text> { read_chart(grid).looks.map(look => look.writing) }
@@ -149,8 +153,18 @@ pub fn read_note(grid: Grid) -> Note {
   }
 }
 
+// The light's heading, in three parts: its term, and the words on each side of that.
+pub data SeenLight { opening: Text, term: Text, ending: Text }
+
+pub fn read_light(grid: Grid) -> SeenLight {
+  heading = read_note(grid).heading
+  [opening, term, ending] =
+    heading.replace("”", "“").split_text("“").list() else panic("the heading is {heading}")
+  SeenLight { opening, term, ending }
+}
+
 // Joins wrapped rows into one line. A row may end inside a word such as "son-in-law".
-pub fn unwrap(rows: [Text]) -> Text {
+fn unwrap(rows: [Text]) -> Text {
   rows.map(row => row.trim()).join(" ").replace("- ", "-").trim()
 }
 

@@ -1,9 +1,9 @@
 // A remark is a clue, so the student mustn't be shown a part of one.
 import random
-import ./diagram
 import ./level { Level }
 import ./read_screen { SeenRemark, hidden_remark_count, press, read_remarks, remarks_in, rules }
 import ./read_tree { Grid, cells }
+import ./samples { smallest_window }
 import ./student { Student, fresh_game, study }
 
 test "a hint that leaves one row for the remarks doesn't show the first row of Kofi's" {
@@ -65,7 +65,7 @@ test "under any note and in any window, each remark is whole, or hidden and coun
   var played = fresh_game(seed, level.numbered(min(3 + rng.below(12), 8)), [:sudanese])
   reader = study(edit played, (132, 43))
   _ = reader.seat_at_random(edit played, edit rng, 2, (132, 43))
-  least_columns = max(diagram.min_columns(played.current.puzzle.party.tree), 60)
+  least_columns = smallest_window(played).0
   for _ in 0..15 {
     _ = press(edit played, keys_for_notes[rng.below(keys_for_notes.size)])
     columns = if rng.chance(0.7) { 79 + rng.below(4) } else { least_columns + rng.below(70) }

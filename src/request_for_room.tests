@@ -1,10 +1,7 @@
 // What a window that's too small says about the ways out of it.
-import ./read_screen { press, shows, unwrap, writing_on }
-import ./read_tree { Grid, text_of }
+import ./read_screen { press, shows, words_on, writing_on }
 import ./samples { winning_keys }
 import ./student { fresh_game }
-
-fn words_on(grid: Grid) -> Text { unwrap(grid.map(row => text_of(row))) }
 
 test "the request for room says that < goes back, and that Ctrl-C would lose the work" {
   var played = fresh_game(1, :household)

@@ -1,6 +1,7 @@
 // A small party that's worked out by hand, and ways to play it, for the tests of several modules.
 import random
 import ./choice { Choice }
+import ./diagram
 import ./family { Family, one_family_tree }
 import ./game { Game }
 import ./keyboard { right }
@@ -47,6 +48,11 @@ pub fn sample_game() -> Game { Game.playing(sample_puzzle(), :iroquois, random.n
 
 // These win level 1, seed 1.
 pub const winning_keys = "b{right}e{right}w{right}r{right}o"
+
+// The least window that the game will show this puzzle in.
+pub fn smallest_window(played: Game) -> (Int, Int) {
+  (max(diagram.min_columns(played.current.puzzle.party.tree), 60), 20)
+}
 
 pub fn choice_of(picks: [Pattern]) -> Choice {
   var chosen = choice.usual_climb

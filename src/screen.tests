@@ -4,16 +4,12 @@ import ./glossary
 import ./keyboard { left, right }
 import ./level
 import ./read_screen {
-  press, read_chairs, read_chart, read_guests, read_note, read_remarks, rules, turn_pages,
+  SeenLight, press, read_chairs, read_chart, read_guests, read_light, read_note, read_remarks,
+  rules, turn_pages, without_spaces,
 }
 import ./read_tree { Grid, text_of }
-import ./samples { skewed_picks }
+import ./samples { skewed_picks, smallest_window }
 import ./student { Student, chairs_marked, fresh_game, keys_to_reach, study }
-
-// The least window that the game will show this puzzle in.
-fn smallest_window(played: Game) -> (Int, Int) {
-  (max(diagram.min_columns(played.current.puzzle.party.tree), 60), 20)
-}
 
 fn expect_to_win_from_the_screen(take played: Game, size: (Int, Int)) {
   reader = study(edit played, size)
@@ -124,16 +120,14 @@ test "from any chair, the light goes through every term, and stars just those th
     _ = press(edit played, if is_inward { "{arrows} /" } else { "{arrows} " })
     while not unseen.is_empty() {
       grid = press(edit played, ".")
-      heading = read_note(grid).heading
-      [_, term, ending] =
-        heading.replace("”", "“").split_text("“").list() else panic("the heading is {heading}")
+      SeenLight { opening, term, ending } = read_light(grid)
       expect unseen.swap_remove(term)
 
       meant = played.current.puzzle.party.tree.chairs_where(other => said[other] == term)
       expect chairs_marked(grid, '*') == meant and chairs_marked(grid, '@') == [chair]
       expect read_chairs(ending.trim_prefix(if is_inward { " to " } else { " could mean " }))
         == meant
-      expect heading.starts_with(
+      expect opening.starts_with(
         if is_inward { "Chair {chair + 1} is " } else { "From chair {chair + 1}, " }
       )
     }
@@ -146,8 +140,6 @@ test "every guess on a chair can be read, even when the chair has room for only 
   expect read_chart(grid).looks[19].writing == "abce…"
   expect "{read_note(grid).heading} {read_note(grid).body}".contains("Lena? Mei?)")
 }
-
-fn without_spaces(text: Str) -> Text { text.words().list().join("") }
 
 // Expects these screens to have every word of what the game is saying, and the whole tree.
 fn expect_whole_note(played: Game, pages: [Grid]) {

@@ -1,52 +1,45 @@
-// A Session runs the view with no terminal.
+// What each key does.
 import random
 import ./commentary
 import ./keyboard { backspace, delete, down, every_key, left, page_down, right, shift_tab, up }
-import ./read_screen { bottom_row, press, read_chart, read_note }
+import ./read_screen { bottom_row, press, read_note, shows, without_spaces, words_on, writing_on }
+import ./read_tree { Grid, text_of }
 import ./samples { sample_game }
 import ./student { chairs_marked, fresh_game }
 
-// Returns the text on the screen after these keys are typed.
-fn type_keys(edit played: Game, keys: Str, size: (Int, Int) = (80, 24)) -> Text {
-  var session = ui.Session.new(size)
-  session.send_keys(keys, uses_alt: false)
-  session.render((edit provider) => with ui.View = edit provider { show(edit played) }).text()
-}
-
-fn screen_after(keys: Str) -> Text {
+fn screen_after(keys: Str) -> Grid {
   var played = sample_game()
-  type_keys(edit played, keys)
+  press(edit played, keys)
 }
 
 test "a small letter seats a guest, and a capital pencils one in" {
-  expect screen_after("b").contains("1 of 6 seated")
-    and screen_after("bx").contains("0 of 6 seated")
-  expect screen_after("bxu").contains("1 of 6 seated")
-  expect screen_after("DB").contains(" bd ") and screen_after("DB").contains("(Bo? Dev?)")
+  expect shows(screen_after("b"), "1 of 6 seated") and shows(screen_after("bx"), "0 of 6 seated")
+  expect shows(screen_after("bxu"), "1 of 6 seated")
+  expect shows(screen_after("DB"), " bd ") and shows(screen_after("DB"), "(Bo? Dev?)")
   expect screen_after("z9") == screen_after("")
 }
 
 test "a remark is ticked or crossed once both of its guests are seated" {
-  expect screen_after("b").contains("· ○Ada: △Bo is my father")
-  expect screen_after("b{right.repeat(4)}a").contains("✓ ○Ada: △Bo is my father")
-  expect screen_after("b{right.repeat(2)}a").contains("✗ ○Ada: △Bo is my father")
+  expect shows(screen_after("b"), "· ○Ada: △Bo is my father")
+  expect shows(screen_after("b{right.repeat(4)}a"), "✓ ○Ada: △Bo is my father")
+  expect shows(screen_after("b{right.repeat(2)}a"), "✗ ○Ada: △Bo is my father")
 }
 
 test "Tab and Shift-Tab choose the remark that's explained" {
-  expect screen_after("\t").contains("“mother” means")
-  expect screen_after(shift_tab).contains("“wife” means")
+  expect shows(screen_after("\t"), "“mother” means")
+  expect shows(screen_after(shift_tab), "“wife” means")
 }
 
 test "a whole game, from the keyboard" {
   keys = ["b", "d", "c", "e", "a", "f"].join(right)
-  expect screen_after(keys).contains("Everyone is seated!")
-  expect screen_after("{keys}\r").contains("Level 6 of 8")
+  expect shows(screen_after(keys), "Everyone is seated!")
+  expect shows(screen_after("{keys}\r"), "Level 6 of 8")
 }
 
 test "a digit goes to a level, and asks first if there's work to lose" {
-  expect screen_after("3").contains("Level 3 of 8")
-  expect screen_after("b3").contains("< will bring this seating back")
-  expect screen_after("b3\r").contains("Level 3 of 8")
+  expect shows(screen_after("3"), "Level 3 of 8")
+  expect shows(screen_after("b3"), "< will bring this seating back")
+  expect shows(screen_after("b3\r"), "Level 3 of 8")
 }
 
 test "every guest has a key, and every remark can be read at 80 by 24" {
@@ -55,8 +48,7 @@ test "every guest has a key, and every remark can be read at 80 by 24" {
   for id, guest in told.guests { expect action_for(played, :char(guest.key())) == :seat(id) }
   for remark in told.remarks {
     (speaker, subject) = (told.guests[remark.speaker], told.guests[remark.subject])
-    expect type_keys(edit played, "")
-      .contains("{speaker.name}: {subject.sex.symbol}{subject.name} is my")
+    expect shows(press(edit played, ""), "{speaker.name}: {subject.sex.symbol}{subject.name} is my")
     played.act(:next_remark)
   }
 }
@@ -64,32 +56,29 @@ test "every guest has a key, and every remark can be read at 80 by 24" {
 test "a window of any size shows the game, or asks for more room" {
   var played = Game.new(random.new(1), each(level.Level.household, level.Level.mingling))
   size = (each(1, 59, 60, 77, 78, 80, 133, 400), each(1, 19, 20, 24, 31, 120))
-  text = type_keys(edit played, "", size)
-  if size.0 >= 78 and size.1 >= 20 { expect text.contains("Remarks") }
-  if size.0 == 59 { expect text.contains("needs a window") }
+  grid = press(edit played, "", size)
+  if size.0 >= 78 and size.1 >= 20 { expect shows(grid, "Remarks") }
+  if size.0 == 59 { expect shows(grid, "needs a window") }
 }
 
 // The numbers of the chairs that are starred on the screen.
-fn starred(text: Str) -> List<Int> {
-  numbers: List<Int> = [1, 2, 3, 4, 5, 6]
-  numbers.filter(number => text.contains("*△{number}") or text.contains("*○{number}"))
-}
+fn starred(grid: Grid) -> List<Int> { chairs_marked(grid, '*').map(chair => chair + 1) }
 
 test "Space lights up the selected remark's term, and the light stays as the cursor moves" {
   on_bride = right.repeat(4)
-  expect screen_after("{on_bride} ").contains("From chair 5, “father” could mean chair 1 or 2")
+  expect shows(screen_after("{on_bride} "), "From chair 5, “father” could mean chair 1 or 2")
   expect starred(screen_after("{on_bride} ")) == [1, 2]
   expect starred(screen_after("{on_bride} {right}")) == [1, 2]
   expect starred(screen_after("{on_bride} \t")) == [3]
   expect starred(screen_after("{on_bride}  ")) == []
-  expect screen_after("{on_bride} {right} ").contains("From chair 6, “father” could mean nobody")
+  expect shows(screen_after("{on_bride} {right} "), "From chair 6, “father” could mean nobody")
 }
 
 test "the light tries other terms, and shines the other way" {
-  expect screen_after(".").contains("From chair 1, “brother” could mean chair 2")
-  expect screen_after(",").contains("From chair 1, “daughter” could mean chair 4 or 5")
+  expect shows(screen_after("."), "From chair 1, “brother” could mean chair 2")
+  expect shows(screen_after(","), "From chair 1, “daughter” could mean chair 4 or 5")
   expect screen_after("....") == screen_after(".")
-  expect screen_after("/").contains("Chair 1 is “father” to chair 4 or 5")
+  expect shows(screen_after("/"), "Chair 1 is “father” to chair 4 or 5")
   expect starred(screen_after("/")) == [4, 5]
 }
 
@@ -107,26 +96,29 @@ test "the light stays on through u, and a hint puts it out" {
 }
 
 test "h nudges, h again shows the chair, and the student still does the seating" {
-  expect screen_after("h").contains("where can Cleo sit?") and starred(screen_after("h")) == []
-  expect starred(screen_after("hh")) == [3] and screen_after("hh").contains("0 of 6 seated")
-  expect screen_after("hhc").contains("1 of 6 seated") and screen_after("hhh") == screen_after("hh")
-  expect screen_after("hh\x1bh") == screen_after("h")
-  expect screen_after("dh").contains("?△1")
+  expect shows(screen_after("h"), "where can Cleo sit?") and starred(screen_after("h")) == []
+  expect starred(screen_after("hh")) == [3] and shows(screen_after("hh"), "0 of 6 seated")
+  expect shows(screen_after("hhc"), "1 of 6 seated") and screen_after("hhh") == screen_after("hh")
+  expect shows(screen_after("dh"), "?△1")
+
+  // Esc starts the hint over. The answer has moved the cursor, so only the text is the same.
+  expect screen_after("hh\x1bh").map(row => text_of(row))
+    == screen_after("h").map(row => text_of(row))
 }
 
 test "hints lead through every level at 80 by 24, and show in full below the tree" {
   var played = Game.new(random.new(each(0..4)), each(level.Level.all))
   while not played.is_solved() {
     for _ in 0..2 {
-      text = type_keys(edit played, "h")
+      grid = press(edit played, "h")
       body = commentary.note(played, played.message).body
-      expect text.contains("'s side: ")
-      expect text.words().list().join("").contains(body.words().list().join(""))
+      expect shows(grid, "'s side: ")
+      expect without_spaces(words_on(grid)).contains(without_spaces(body))
     }
 
     :answer(given) = played.message else panic("the second h gives the answer")
     found = given.deduction() else panic("there are no mistakes")
-    _ = type_keys(edit played, "{played.current.puzzle.party.guests[found.guest].key()}")
+    _ = press(edit played, "{played.current.puzzle.party.guests[found.guest].key()}")
   }
 }
 
@@ -136,13 +128,15 @@ test "no run of keys breaks the screen" (choices: List<u8>) {
   var played = sample_game()
   for choice in choices.first_items(60) {
     key = if choice >= 160 { right } else { all_keys[choice % all_keys.size..][..1] }
-    expect type_keys(edit played, key).contains("seated")
+    expect shows(press(edit played, key), "seated")
   }
 }
 
 test "the help opens on the caution, scrolls to the chart, and takes no moves" {
-  expect screen_after("?")
-    .contains("These patterns are textbook simplifications of how real people speak.")
+  expect shows(
+    screen_after("?"),
+    "These patterns are textbook simplifications of how real people speak.",
+  )
   var played = sample_game(), session = ui.Session.new((80, 24)), seen = ""
   for key in ["?", "b", page_down, page_down, page_down, page_down] {
     session.send_keys(key)
@@ -169,7 +163,7 @@ test "in the smallest window, the help scrolls to its end with nothing cut off" 
   expect seen.contains("pass to spouses.") and not seen.contains("…")
 }
 
-test "the row of keys fits in 80 columns" { expect screen_after("").contains("h hint  q quit") }
+test "the row of keys fits in 80 columns" { expect shows(screen_after(""), "h hint  q quit") }
 
 test "in the smallest window, the bottom row has the first few keys for what's showing" {
   var played = fresh_game(1, :household)
@@ -183,29 +177,29 @@ test "in the smallest window, the bottom row has the first few keys for what's s
 }
 
 test "a full tree that's wrong says so" {
-  text = screen_after(["d", "b", "c", "e", "a", "f"].join(right))
-  expect text.contains("there's muttering") and text.contains("✗ △Finn: △Dev is my father-in-law")
+  grid = screen_after(["d", "b", "c", "e", "a", "f"].join(right))
+  expect shows(grid, "there's muttering") and shows(grid, "✗ △Finn: △Dev is my father-in-law")
 }
 
 test "no one key loses work: the seating stays, or u or U brings it back" {
   var played = sample_game()
-  _ = type_keys(edit played, "Db{right}")
+  _ = press(edit played, "Db{right}")
   before = played
 
   key = each(every_key())
-  _ = type_keys(edit played, key.repeat(if key is "q" | "n" { 2 } else { 1 }))
+  _ = press(edit played, key.repeat(if key is "q" | "n" { 2 } else { 1 }))
   expect not played.has_quit and played.current.puzzle == before.current.puzzle
   if played.current.board != before.current.board {
-    _ = type_keys(edit played, if key == "u" { "U" } else { "u" })
+    _ = press(edit played, if key == "u" { "U" } else { "u" })
   }
 
   expect played.current.board == before.current.board
 }
 
 test "the other arrows move, and Backspace and Delete clear" {
-  expect screen_after("{down}\x1b").contains("Chair 4:")
-  expect screen_after("{down}{up}\x1b").contains("Chair 1:")
-  expect screen_after("{left}\x1b").contains("Chair 6:")
+  expect shows(screen_after("{down}\x1b"), "Chair 4:")
+  expect shows(screen_after("{down}{up}\x1b"), "Chair 1:")
+  expect shows(screen_after("{left}\x1b"), "Chair 6:")
   expect screen_after("b{backspace}") == screen_after("bx")
     and screen_after("b{delete}") == screen_after("bx")
 }
@@ -213,7 +207,7 @@ test "the other arrows move, and Backspace and Delete clear" {
 test "n gives a fresh puzzle of the same level each time" {
   var played = sample_game(), parties = List.filled(1, played.current.puzzle.party)
   for _ in 0..3 {
-    expect type_keys(edit played, "n").contains("Level 5 of 8")
+    expect shows(press(edit played, "n"), "Level 5 of 8")
     expect not parties.has(played.current.puzzle.party)
     parties.push(played.current.puzzle.party)
   }
@@ -221,10 +215,10 @@ test "n gives a fresh puzzle of the same level each time" {
 
 test "a question that a small window can't show can't be answered" {
   var played = sample_game()
-  _ = type_keys(edit played, "b")
-  expect type_keys(edit played, "n", (59, 24)).contains("needs a window")
-  expect type_keys(edit played, "\r", (59, 24)).contains("needs a window")
-  expect type_keys(edit played, "").contains("1 of 6 seated")
+  _ = press(edit played, "b")
+  expect shows(press(edit played, "n", (59, 24)), "needs a window")
+  expect shows(press(edit played, "\r", (59, 24)), "needs a window")
+  expect shows(press(edit played, ""), "1 of 6 seated")
 }
 
 type Extent = Int where 1 <= it <= 90
@@ -235,11 +229,11 @@ test "no key changes or abandons work that isn't on the screen" (
   choices: List<u8>,
 ) {
   var played = sample_game()
-  _ = type_keys(edit played, "Db{right}du")
+  _ = press(edit played, "Db{right}du")
   for choice in choices.first_items(20) {
     before = played
-    is_in_sight = type_keys(edit played, "", (columns, rows)).contains(" seated ")
-    _ = type_keys(edit played, "bdDxuUhnq10?\r\r\r"[choice % 15..][..1], (columns, rows))
+    is_in_sight = shows(press(edit played, "", (columns, rows)), " seated ")
+    _ = press(edit played, "bdDxuUhnq10?\r\r\r"[choice % 15..][..1], (columns, rows))
     if played.has_quit
         or played.current.puzzle != before.current.puzzle
         or played.current.board != before.current.board {
@@ -250,52 +244,47 @@ test "no key changes or abandons work that isn't on the screen" (
 
 test "a small window still has the help, and lets go of a puzzle that has no work in it" {
   var played = sample_game()
-  expect type_keys(edit played, "?", (59, 24)).contains("A caution")
-  _ = type_keys(edit played, "?1q", (59, 24))
+  expect shows(press(edit played, "?", (59, 24)), "A caution")
+  _ = press(edit played, "?1q", (59, 24))
   expect played.current.level == :household and played.has_quit
 }
 
 test "a stray letter after a win leaves the toast up" {
   won = ["b", "d", "c", "e", "a", "f"].join(right)
-  expect screen_after(won + each("B", "a")).contains("Everyone is seated!")
+  expect shows(screen_after(won + each("B", "a")), "Everyone is seated!")
 }
 
 // On level 1, seed 1, this seats Bea in chair 1 and Emil in chair 2, and pencils Walt in chair 3.
 fn after_three_changes() -> Game {
   var played = fresh_game(1, :household)
-  _ = type_keys(edit played, "b{right}e{right}W")
+  _ = press(edit played, "b{right}e{right}W")
   played
-}
-
-// Returns what's written on each chair after these keys are typed.
-fn writing_after(edit played: Game, keys: Str) -> List<Text> {
-  read_chart(press(edit played, keys)).looks.map(look => look.writing)
 }
 
 test "U puts back what a held u took, one change at a time" {
   var played = after_three_changes()
-  expect writing_after(edit played, "uuuuuu") == ["", "", "", "", ""]
-  expect type_keys(edit played, "").contains("U puts it back")
-  expect writing_after(edit played, "U") == ["Bea", "", "", "", ""]
-  expect writing_after(edit played, "UUUUU") == ["Bea", "Emil", "w", "", ""]
-  expect type_keys(edit played, "").contains("✓ ○Bea: ")
-  expect writing_after(edit played, "u") == ["Bea", "Emil", "", "", ""]
+  expect writing_on(press(edit played, "uuuuuu")) == ["", "", "", "", ""]
+  expect shows(press(edit played, ""), "U puts it back")
+  expect writing_on(press(edit played, "U")) == ["Bea", "", "", "", ""]
+  expect writing_on(press(edit played, "UUUUU")) == ["Bea", "Emil", "w", "", ""]
+  expect shows(press(edit played, ""), "✓ ○Bea: ")
+  expect writing_on(press(edit played, "u")) == ["Bea", "Emil", "", "", ""]
 }
 
 test "undone work is asked about, and outlasts all that doesn't change the tree" {
   var played = after_three_changes()
-  expect type_keys(edit played, "uuun").contains("Start another puzzle?")
-  _ = type_keys(edit played, "\x1b{right}\t hx??")
-  expect type_keys(edit played, "{right}{right}e").contains("Emil is a man, and chair 1 is for")
-  expect writing_after(edit played, "UUU") == ["Bea", "Emil", "w", "", ""]
+  expect shows(press(edit played, "uuun"), "Start another puzzle?")
+  _ = press(edit played, "\x1b{right}\t hx??")
+  expect shows(press(edit played, "{right}{right}e"), "Emil is a man, and chair 1 is for")
+  expect writing_on(press(edit played, "UUU")) == ["Bea", "Emil", "w", "", ""]
 }
 
 test "a new change ends what can be redone" {
   var played = after_three_changes()
-  expect writing_after(edit played, "uu{right}r") == ["Bea", "", "", "Ravi", ""]
-  before = type_keys(edit played, "")
-  expect type_keys(edit played, "U") == before
-  expect writing_after(edit played, "uu") == ["", "", "", "", ""]
+  expect writing_on(press(edit played, "uu{right}r")) == ["Bea", "", "", "Ravi", ""]
+  before = press(edit played, "")
+  expect press(edit played, "U") == before
+  expect writing_on(press(edit played, "uu")) == ["", "", "", "", ""]
 }
 
 // A few keys of each kind. Most are u, U or a change, so that they often follow each other.
@@ -309,13 +298,13 @@ test "u and U step along the trees that the student has made, and only a change 
   var rng = random.new(seed)
   var trees = List.filled(1, played.current.board)
   var at = 1
-  _ = type_keys(edit played, "b")
+  _ = press(edit played, "b")
   trees.push(played.current.board)
   choices = editing_keys.split('|').list()
   for _ in 0..100 {
     keys = choices[rng.below(choices.size)]
     before = played
-    _ = type_keys(edit played, keys)
+    _ = press(edit played, keys)
     expect not played.has_quit and played.current.puzzle == before.current.puzzle
     if keys == "u" {
       at = max(at - 1, 0)
@@ -333,13 +322,13 @@ test "u and U step along the trees that the student has made, and only a change 
 
 test "a small window neither redoes undone work nor lets go of it" {
   var played = after_three_changes()
-  _ = type_keys(edit played, "uuu")
-  _ = type_keys(edit played, each("U", "q", "n\r", "2"), (59, 24))
-  expect not played.has_quit and writing_after(edit played, "U") == ["Bea", "", "", "", ""]
+  _ = press(edit played, "uuu")
+  _ = press(edit played, each("U", "q", "n\r", "2"), (59, 24))
+  expect not played.has_quit and writing_on(press(edit played, "U")) == ["Bea", "", "", "", ""]
 }
 
 test "leaving a blank tree asks about undone work, and the next puzzle has none to redo" {
   var played = after_three_changes()
-  expect type_keys(edit played, "uuu" + each("q", "n", "2")).contains("all that U could put back")
-  expect writing_after(edit played, "\x1bn\rU") == ["", "", "", "", ""]
+  expect shows(press(edit played, "uuu" + each("q", "n", "2")), "all that U could put back")
+  expect writing_on(press(edit played, "\x1bn\rU")) == ["", "", "", "", ""]
 }

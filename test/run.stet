@@ -15,7 +15,7 @@ fn wait_for(terminal: net.Conn, edit screen: tui.Pane, text: Str) {
   }
 }
 
-fn follow_hints(terminal: net.Conn, edit screen: tui.Pane) {
+fn win_by_hints(terminal: net.Conn, edit screen: tui.Pane) {
   for seated in 1..=20 {
     terminal.add("hhh".bytes)  // A nudge may have two pages, and a spare h leaves the answer up.
     wait_for(terminal, edit screen, " belongs in chair ")
@@ -52,13 +52,13 @@ fn main() {
   wait_for(terminal, edit screen, "Level 4 of 8")
   terminal.add("8".bytes)
   wait_for(terminal, edit screen, "0 of 20 seated")
-  follow_hints(terminal, edit screen)
+  win_by_hints(terminal, edit screen)
 
   // Crow and Omaha together are among the slowest puzzles to make.
   terminal.add("056\r".bytes)
   wait_for(terminal, edit screen, "Chosen: Crow, Omaha")
   wait_for(terminal, edit screen, "groom's side: Omaha")
-  follow_hints(terminal, edit screen)
+  win_by_hints(terminal, edit screen)
 
   // The first puzzle has no choice to show, so its keys start the bottom row.
   terminal.add("<".bytes)
