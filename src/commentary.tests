@@ -2,12 +2,11 @@ import random
 import ./keyboard { right }
 import ./kinship { Pattern }
 import ./level { Level }
-import ./phrases
 import ./read_hint { true_tie }
 import ./read_meaning { expect_explained, read_meaning, sentences }
 import ./read_screen { press, read_chart, read_light, read_note }
-import ./samples { sample_game, sample_party, sample_solution, seat_at }
-import ./student { fresh_game, keys_to_reach, study }
+import ./samples { fresh_game, sample_game, sample_party, sample_solution, seat_at }
+import ./student { keys_to_reach, study }
 import ./textbook { paths_called, shortest_path, spell_out, term_for_path }
 
 fn current(played: Game) -> Note { note(played, played.message) }

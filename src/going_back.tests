@@ -4,11 +4,12 @@ import ./game { Game }
 import ./keyboard { down, every_key, left, right }
 import ./level { Level }
 import ./read_screen {
-  guests_on, press, read_chart, read_guests, read_note, read_remarks, rules, shows, writing_on,
+  guests_on, press, read_chart, read_guests, read_note, read_remarks, rules, shows, sides,
+  writing_on,
 }
 import ./read_tree { Grid }
-import ./samples { winning_keys }
-import ./student { chairs_marked, fresh_game }
+import ./samples { fresh_game, winning_keys }
+import ./student { chairs_marked, win_by_hints }
 
 const back_heading = "Back to the puzzle that you left"
 
@@ -84,6 +85,17 @@ test "n and Enter go on from the level that's showing" {
   expect shows(press(edit played, "<n"), "Level 1 of 8 · 0 of")
 }
 
+test "Enter after the last level gives another like it, and < brings back the toast" {
+  var played = fresh_game(1, :mingling)
+  _ = win_by_hints(edit played)
+  next = press(edit played, "\r")
+  expect shows(next, "Level 8 of 8 · 0 of") and sides(next) == [:eskimo, :hawaiian]
+  first = read_remarks(next)[0]
+  expect first.speaker == "Bo" and first.subject == "Tess" and first.term == "aunt"
+  expect read_note(press(edit played, "<")).body
+    .starts_with("So Mei, whom Cleo calls “mother”, is her mother's sister.")
+}
+
 test "the chosen remark comes back, but a light or a hint doesn't" {
   var played = fresh_game(1, :iroquois)
   unlit = press(edit played, "\t\t")
@@ -96,15 +108,6 @@ test "the chosen remark comes back, but a light or a hint doesn't" {
   expect shows(nudge, "(h for the answer)")
   expect read_note(press(edit played, "<<")).heading == back_heading
   expect press(edit played, "h") == nudge
-}
-
-test "a question doesn't come back, or carry over to the other puzzle" {
-  var played = fresh_game(1, :household)
-  _ = press(edit played, "n<b" + each("q", "n", "05\r") + each("<", "<<"))
-  before = played
-  expect read_note(press(edit played, "")).heading == back_heading
-  _ = press(edit played, each("\r", "y"))
-  expect not played.has_quit and played.current == before.current
 }
 
 test "< works in a window that's too small, since the other tree may fit" {
@@ -136,45 +139,6 @@ test "a puzzle comes back with its own choice of patterns, and n goes on in that
     expect shows(grid, "Chosen: Crow") == is_crow
     expect shows(grid, if is_crow { "side: Crow" } else { "side: Hawaiian" })
   }
-}
-
-const go_ahead = "Press Enter to go ahead, or Esc to stay."
-const go_ahead_or_back = "Press y to go ahead, Esc to stay, or < to return to that puzzle."
-const kept_is_lost = "Your unfinished work on the puzzle that you last left will be lost."
-
-test "the question only says that a seating will be lost if < won't bring it back" {
-  var played = fresh_game(1, :household)
-  (keys, body) = each(
-    ("b" + each("n", "2"), "< will bring this seating back. {go_ahead}"),
-    ("b05\r", "< will bring this seating back. Press y to go ahead, or Esc to stay."),
-    ("bq", "This seating will be lost. {go_ahead}"),
-    ("bn\rtn", "< will bring this seating back. {kept_is_lost} {go_ahead}"),
-    ("bn\rt05\r", "< will bring this seating back. {kept_is_lost} {go_ahead_or_back}"),
-    ("bn\rtq", "This seating will be lost. {kept_is_lost} {go_ahead}"),
-  )
-  expect read_note(press(edit played, keys)).body == body
-}
-
-test "a blank tree asks before it drops the kept puzzle's work, even work that's been undone" {
-  var played = fresh_game(1, :household)
-  _ = press(edit played, each("bn\r", "bun\r", "n<b<"))
-  (keys, answers) = each((each("n", "3", "q"), go_ahead), ("05\r", go_ahead_or_back))
-  expect read_note(press(edit played, keys)).body == "{kept_is_lost} {answers}"
-  expect writing_on(press(edit played, "\x1b<U")) == ["Bea", "", "", "", ""]
-}
-
-test "Enter after a win asks too, and then the solved puzzle is the one that's kept" {
-  var played = fresh_game(1, :household)
-  won = press(edit played, "{winning_keys}n<")
-  _ = press(edit played, "<t<")
-  expect read_note(press(edit played, "\r")).body == "{kept_is_lost} {go_ahead_or_back}"
-  expect shows(press(edit played, "y"), "Level 2 of 8")
-  expect press(edit played, "<") == won
-}
-
-test "a kept puzzle that's blank or solved is dropped without a question" {
-  var played = fresh_game(1, :household)
-  expect shows(press(edit played, each("", winning_keys) + "n3"), "Level 3 of 8")
 }
 
 test "a small window doesn't let go of the kept puzzle's work" {

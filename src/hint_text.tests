@@ -7,8 +7,8 @@ import ./read_hint {
 }
 import ./read_screen { press, read_chart, read_note }
 import ./read_tree { Grid }
-import ./samples { sample_party, sample_puzzle, skewed_picks }
-import ./student { Clue, Student, chairs_marked, fresh_game, keys_to_reach, study }
+import ./samples { fresh_game, sample_party, sample_puzzle, skewed_picks }
+import ./student { Clue, Student, chairs_marked, keys_to_reach, study }
 
 fn notes(seats: [Size?]) -> (Note, Note) {
   played = sample_puzzle()

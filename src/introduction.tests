@@ -1,7 +1,7 @@
 import ./level
 import ./read_meaning { read_meaning, sentences }
 import ./read_screen { press, read_chart, read_note }
-import ./student { fresh_game }
+import ./samples { fresh_game }
 import ./textbook { term_for_path }
 
 // In the smallest window, the note has to leave the tree and its pattern showing.

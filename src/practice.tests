@@ -4,37 +4,12 @@ import ./keyboard { every_key, right }
 import ./kinship { Pattern }
 import ./level { Level }
 import ./read_screen {
-  press, read_chart, read_guests, read_light, read_note, read_remarks, shows, writing_on,
+  picks_on, press, read_chart, read_guests, read_light, read_note, shown_choice, shows, sides,
 }
-import ./read_tree { Grid, text_of }
-import ./student { Student, chairs_marked, fresh_game, keys_to_reach, study }
+import ./read_tree { text_of }
+import ./samples { after_seat_and_undo, fresh_game }
+import ./student { Student, chairs_marked, keys_to_reach, study, win_by_hints }
 import ./textbook { shortest_path }
-
-// The bride's pattern and the groom's. They're the same if one family has come.
-fn sides(grid: Grid) -> List<Pattern> {
-  seen = read_chart(grid)
-  seen.newlyweds
-    .map(id => seen.chairs[id])
-    .sorted_by(chair => Int(chair.sex))
-    .map(chair => chair.pattern)
-}
-
-fn shown_choice(grid: Grid) -> Text? {
-  "{(try text_of(grid[grid.size - 1]).cut_text(" Chosen: ").1).cut_text("  ").0}"
-}
-
-// Does as the hints say until the puzzle is won. Returns the screen.
-fn win_by_hints(edit played: Game) -> Grid {
-  var grid = press(edit played, "")
-  for _ in read_chart(grid).chairs {
-    name = read_note(press(edit played, "hhh")).heading.trim_prefix("Hint: ")
-    expect name.contains(" belongs in chair ")
-    grid = press(edit played, name.first_bytes(1).lower_ascii())
-  }
-
-  expect read_note(grid).heading == "♥ Everyone is seated! ♥"
-  grid
-}
 
 test "a choice lasts through n, the digits and a win, and the screen says so" {
   var played = fresh_game(each(0..2), :in_laws, [:omaha, :hawaiian])
@@ -169,50 +144,6 @@ test "with no choice, none is shown, and the old seatings still win" {
   expect shown_choice(grid) is none
 }
 
-// Reads the order of picking off the chooser, which has to show all six patterns by their numbers.
-fn picks_on(grid: Grid) -> List<Text> {
-  lines = grid.map(row => "{text_of(row).replace("│", "").trim()}")
-  expect lines.all(line => not line.contains("…"))
-  var picks = List<(Text, Text)>()
-  for index, title in ["Eskimo", "Hawaiian", "Sudanese", "Iroquois", "Crow", "Omaha"] {
-    label = "{index + 1}  {title}"
-    at = lines.find_where(line => line.starts_with(label)) else panic("{title} isn't listed")
-    expect lines[at + 1].words().count() >= 5
-    rank = lines[at].trim_prefix(label).trim()
-    if not rank.is_empty() { picks.push((rank, title)) }
-  }
-
-  picks.sort()
-  expect picks.map(((rank, _)) => rank).join(" ") == ["", "first", "first second"][picks.size]
-  picks.map(((_, title)) => title)
-}
-
-// On level 1, seed 1, Bea is in chair 1, and U would put Emil in chair 2.
-fn game_with_work() -> Game {
-  var played = fresh_game(1, :household)
-  _ = press(edit played, "b{right}eu")
-  played
-}
-
-test "the chooser asks before it loses work, and Esc at the question changes nothing" {
-  var played = game_with_work()
-  expect read_note(press(edit played, "05xu\r")).heading == "Start another puzzle?"
-  grid = press(edit played, "\x1b")
-  expect writing_on(grid) == ["Bea", "", "", "", ""] and shown_choice(grid) is none
-  expect writing_on(press(edit played, "U")) == ["Bea", "Emil", "", "", ""]
-  expect picks_on(press(edit played, "0")) == []
-
-  chosen = press(edit played, "5\ry")
-  expect writing_on(chosen) == ["", "", "", "", ""] and shows(chosen, "Level 1 of 8")
-  expect sides(chosen) == [:crow, :crow] and shown_choice(chosen) == "Crow"
-
-  expect picks_on(press(edit played, "0")) == ["Crow"]
-  expect shows(press(edit played, "5\r"), "on the puzzle that you last left will be lost")
-  usual = press(edit played, "y3")
-  expect sides(usual) == [:hawaiian, :hawaiian] and read_guests(usual).size == 8
-  expect shown_choice(usual) is none
-}
-
 test "in the smallest window, the chooser shows the order of picking, and refuses a third" {
   var played = fresh_game(each(0..3), :in_laws)
   refused = press(edit played, "0624", (60, 20))
@@ -232,7 +163,7 @@ fn expect_same_game(take one: Game, take other: Game) {
 }
 
 test "whatever is typed in the chooser, Esc leaves the game just as it was" {
-  var played = game_with_work()
+  var played = after_seat_and_undo()
   _ = press(edit played, "h")
   before = played
 
@@ -246,7 +177,7 @@ test "whatever is typed in the chooser, Esc leaves the game just as it was" {
 }
 
 test "in a window that's too small, 0 and the chooser's keys do nothing" {
-  var played = each(game_with_work(), fresh_game(1, :household), fresh_game(1, :mingling))
+  var played = each(after_seat_and_undo(), fresh_game(1, :household), fresh_game(1, :mingling))
   size = each((59, 24), (80, 19), (if played.current.level is :mingling { 60 } else { 1 }, 20))
   closed = played
   _ = press(edit played, "0", size)
@@ -266,15 +197,4 @@ test "the last toast mentions 0, and after a win the chooser stays on its level"
   expect read_note(won).body.contains("or 0 to choose") == (level is :mingling)
   expect press(edit played, "06\x1b") == won
   expect shows(press(edit played, "06\r"), "Level {level.number()} of 8 · 0 of")
-}
-
-test "Enter after the last level gives another like it, and < brings back the toast" {
-  var played = fresh_game(1, :mingling)
-  _ = win_by_hints(edit played)
-  next = press(edit played, "\r")
-  expect shows(next, "Level 8 of 8 · 0 of") and sides(next) == [:eskimo, :hawaiian]
-  first = read_remarks(next)[0]
-  expect first.speaker == "Bo" and first.subject == "Tess" and first.term == "aunt"
-  expect read_note(press(edit played, "<")).body
-    .starts_with("So Mei, whom Cleo calls “mother”, is her mother's sister.")
 }

@@ -73,6 +73,19 @@ pub fn bottom_row(grid: Grid) -> Text { text_of(grid[grid.size - 1]).trim_end() 
 
 pub fn writing_on(grid: Grid) -> List<Text> { read_chart(grid).looks.map(look => look.writing) }
 
+// The bride's pattern and the groom's. They're the same if one family has come.
+pub fn sides(grid: Grid) -> List<Pattern> {
+  seen = read_chart(grid)
+  seen.newlyweds
+    .map(id => seen.chairs[id])
+    .sorted_by(chair => Int(chair.sex))
+    .map(chair => chair.pattern)
+}
+
+pub fn shown_choice(grid: Grid) -> Text? {
+  "{(try text_of(grid[grid.size - 1]).cut_text(" Chosen: ").1).cut_text("  ").0}"
+}
+
 // `pattern` is none for one who is only listed among the "Guests".
 pub data SeenGuest { name: Text, sex: Sex, pattern: Pattern?, is_struck_out: Bool, color: Color }
 
@@ -175,4 +188,22 @@ pub fn read_chairs(text: Str) -> List<Size> {
   numbers.replace(" or ", ", ").split_text(", ").map(number => {
     Size((number.to_int() else panic("{number} isn't a chair")) - 1)
   })
+}
+
+// Reads the order of picking off the chooser, which has to show all six patterns by their numbers.
+pub fn picks_on(grid: Grid) -> List<Text> {
+  lines = grid.map(row => "{text_of(row).replace("│", "").trim()}")
+  expect lines.all(line => not line.contains("…"))
+  var picks = List<(Text, Text)>()
+  for index, title in ["Eskimo", "Hawaiian", "Sudanese", "Iroquois", "Crow", "Omaha"] {
+    label = "{index + 1}  {title}"
+    at = lines.find_where(line => line.starts_with(label)) else panic("{title} isn't listed")
+    expect lines[at + 1].words().count() >= 5
+    rank = lines[at].trim_prefix(label).trim()
+    if not rank.is_empty() { picks.push((rank, title)) }
+  }
+
+  picks.sort()
+  expect picks.map(((rank, _)) => rank).join(" ") == ["", "first", "first second"][picks.size]
+  picks.map(((_, title)) => title)
 }

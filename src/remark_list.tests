@@ -3,8 +3,8 @@ import random
 import ./level { Level }
 import ./read_screen { SeenRemark, hidden_remark_count, press, read_remarks, remarks_in, rules }
 import ./read_tree { Grid, cells }
-import ./samples { smallest_window }
-import ./student { Student, fresh_game, study }
+import ./samples { fresh_game, smallest_window }
+import ./student { Student, study }
 
 test "a hint that leaves one row for the remarks doesn't show the first row of Kofi's" {
   var played = fresh_game(293, :mingling)

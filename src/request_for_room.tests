@@ -1,7 +1,6 @@
 // What a window that's too small says about the ways out of it.
 import ./read_screen { press, shows, words_on, writing_on }
-import ./samples { winning_keys }
-import ./student { fresh_game }
+import ./samples { fresh_game, winning_keys }
 
 test "the request for room says that < goes back, and that Ctrl-C would lose the work" {
   var played = fresh_game(1, :household)

@@ -6,8 +6,10 @@ import ./family { Family, one_family_tree }
 import ./game { Game }
 import ./keyboard { right }
 import ./kinship { Kin, Pattern }
+import ./level { Level }
 import ./party { Guest, Party, Remark }
 import ./puzzle { Puzzle }
+import ./read_screen { press }
 
 //   0 Bo ── 1 Dev ═╤═ 2 Cleo        Bo and Dev are brothers.
 //     │            │
@@ -46,8 +48,26 @@ pub fn sample_puzzle() -> Puzzle {
 
 pub fn sample_game() -> Game { Game.playing(sample_puzzle(), :iroquois, random.new(1)) }
 
+pub fn fresh_game(seed: Int, level: Level, picks: [Pattern] = []) -> Game {
+  Game.new(random.new(seed), level, choice_of(picks))
+}
+
 // These win level 1, seed 1.
 pub const winning_keys = "b{right}e{right}w{right}r{right}o"
+
+// On level 1, seed 1, this seats Bea in chair 1 and Emil in chair 2, and pencils Walt in chair 3.
+pub fn after_three_changes() -> Game {
+  var played = fresh_game(1, :household)
+  _ = press(edit played, "b{right}e{right}W")
+  played
+}
+
+// On level 1, seed 1, Bea is in chair 1, and U would put Emil in chair 2.
+pub fn after_seat_and_undo() -> Game {
+  var played = fresh_game(1, :household)
+  _ = press(edit played, "b{right}eu")
+  played
+}
 
 // The least window that the game will show this puzzle in.
 pub fn smallest_window(played: Game) -> (Int, Int) {

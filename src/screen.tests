@@ -8,8 +8,8 @@ import ./read_screen {
   rules, turn_pages, without_spaces,
 }
 import ./read_tree { Grid, text_of }
-import ./samples { skewed_picks, smallest_window }
-import ./student { Student, chairs_marked, fresh_game, keys_to_reach, study }
+import ./samples { fresh_game, skewed_picks, smallest_window }
+import ./student { Student, chairs_marked, keys_to_reach, study }
 
 fn expect_to_win_from_the_screen(take played: Game, size: (Int, Int)) {
   reader = study(edit played, size)

@@ -3,12 +3,10 @@ import random { Rng }
 import ./game { Game }
 import ./keyboard { right }
 import ./kinship { Pattern }
-import ./level { Level }
 import ./read_screen {
-  SeenGuest, hidden_remark_count, press, read_chart, read_guests, read_remarks,
+  SeenGuest, hidden_remark_count, press, read_chart, read_guests, read_note, read_remarks,
 }
 import ./read_tree { Grid }
-import ./samples { choice_of }
 import ./textbook { textbook_terms }
 import ./tree { Chair }
 
@@ -20,10 +18,6 @@ pub data Student {
   terms: List<List<Text?>>,
   guests: List<SeenGuest>,
   clues: List<Clue> = [],
-}
-
-pub fn fresh_game(seed: Int, level: Level, picks: [Pattern] = []) -> Game {
-  Game.new(random.new(seed), level, choice_of(picks))
 }
 
 // Reads the tree and the guests, and goes once around the remarks with Tab.
@@ -150,4 +144,17 @@ pub fn Student.seat_at_random(
 
 pub fn chairs_marked(grid: Grid, mark: Char) -> List<Size> {
   read_chart(grid).looks.filter(look => look.mark == mark).map(look => Size(look.number - 1))
+}
+
+// Does as the hints say until the puzzle is won. Returns the screen.
+pub fn win_by_hints(edit played: Game) -> Grid {
+  var grid = press(edit played, "")
+  for _ in read_chart(grid).chairs {
+    name = read_note(press(edit played, "hhh")).heading.trim_prefix("Hint: ")
+    expect name.contains(" belongs in chair ")
+    grid = press(edit played, name.first_bytes(1).lower_ascii())
+  }
+
+  expect read_note(grid).heading == "♥ Everyone is seated! ♥"
+  grid
 }

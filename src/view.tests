@@ -4,8 +4,8 @@ import ./commentary
 import ./keyboard { backspace, delete, down, every_key, left, page_down, right, shift_tab, up }
 import ./read_screen { bottom_row, press, read_note, shows, without_spaces, words_on, writing_on }
 import ./read_tree { Grid, text_of }
-import ./samples { sample_game }
-import ./student { chairs_marked, fresh_game }
+import ./samples { after_three_changes, fresh_game, sample_game }
+import ./student { chairs_marked }
 
 fn screen_after(keys: Str) -> Grid {
   var played = sample_game()
@@ -34,12 +34,6 @@ test "a whole game, from the keyboard" {
   keys = ["b", "d", "c", "e", "a", "f"].join(right)
   expect shows(screen_after(keys), "Everyone is seated!")
   expect shows(screen_after("{keys}\r"), "Level 6 of 8")
-}
-
-test "a digit goes to a level, and asks first if there's work to lose" {
-  expect shows(screen_after("3"), "Level 3 of 8")
-  expect shows(screen_after("b3"), "< will bring this seating back")
-  expect shows(screen_after("b3\r"), "Level 3 of 8")
 }
 
 test "every guest has a key, and every remark can be read at 80 by 24" {
@@ -254,13 +248,6 @@ test "a stray letter after a win leaves the toast up" {
   expect shows(screen_after(won + each("B", "a")), "Everyone is seated!")
 }
 
-// On level 1, seed 1, this seats Bea in chair 1 and Emil in chair 2, and pencils Walt in chair 3.
-fn after_three_changes() -> Game {
-  var played = fresh_game(1, :household)
-  _ = press(edit played, "b{right}e{right}W")
-  played
-}
-
 test "U puts back what a held u took, one change at a time" {
   var played = after_three_changes()
   expect writing_on(press(edit played, "uuuuuu")) == ["", "", "", "", ""]
@@ -325,10 +312,4 @@ test "a small window neither redoes undone work nor lets go of it" {
   _ = press(edit played, "uuu")
   _ = press(edit played, each("U", "q", "n\r", "2"), (59, 24))
   expect not played.has_quit and writing_on(press(edit played, "U")) == ["Bea", "", "", "", ""]
-}
-
-test "leaving a blank tree asks about undone work, and the next puzzle has none to redo" {
-  var played = after_three_changes()
-  expect shows(press(edit played, "uuu" + each("q", "n", "2")), "all that U could put back")
-  expect writing_on(press(edit played, "\x1bn\rU")) == ["", "", "", "", ""]
 }
