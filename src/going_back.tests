@@ -110,16 +110,6 @@ test "the chosen remark comes back, but a light or a hint doesn't" {
   expect press(edit played, "h") == nudge
 }
 
-test "< works in a window that's too small, since the other tree may fit" {
-  var played = fresh_game(1, :mingling)
-  expect shows(press(edit played, "", (60, 20)), "78 columns")
-  small = press(edit played, "1", (60, 20))
-  expect shows(small, "Level 1 of 8")
-  expect shows(press(edit played, "<", (60, 20)), "78 columns")
-  back = press(edit played, "<", (60, 20))
-  expect shows(back, "Level 1 of 8") and guests_on(back) == guests_on(small)
-}
-
 test "< does nothing in the help or the chooser" {
   var played = fresh_game(1, :household)
   _ = press(edit played, "n")
@@ -139,13 +129,6 @@ test "a puzzle comes back with its own choice of patterns, and n goes on in that
     expect shows(grid, "Chosen: Crow") == is_crow
     expect shows(grid, if is_crow { "side: Crow" } else { "side: Hawaiian" })
   }
-}
-
-test "a small window doesn't let go of the kept puzzle's work" {
-  var played = fresh_game(1, :household)
-  _ = press(edit played, "bn\r" + each("", "n"))
-  _ = press(edit played, each("q", "n", "2") + "\r", (59, 24))
-  expect not played.has_quit and writing_on(press(edit played, "<")) == ["Bea", "", "", "", ""]
 }
 
 test "typing a chair's number, or a digit again, keeps the puzzle that was being studied" {

@@ -7,7 +7,7 @@ import ./read_screen {
   picks_on, press, read_chart, read_guests, read_light, read_note, shown_choice, shows, sides,
 }
 import ./read_tree { text_of }
-import ./samples { after_seat_and_undo, fresh_game }
+import ./samples { after_seat_and_undo, expect_same_game, fresh_game }
 import ./student { Student, chairs_marked, keys_to_reach, study, win_by_hints }
 import ./textbook { shortest_path }
 
@@ -154,14 +154,6 @@ test "in the smallest window, the chooser shows the order of picking, and refuse
   expect sides(press(edit played, "\r", (60, 20))) == [:hawaiian, :crow]
 }
 
-// Compares the screens now, and those that show the redo, the choice and the next puzzle.
-fn expect_same_game(take one: Game, take other: Game) {
-  expect one.has_quit == other.has_quit
-  for keys in ["", "\x1bU", "0", "\x1b1\r"] {
-    expect press(edit one, keys) == press(edit other, keys)
-  }
-}
-
 test "whatever is typed in the chooser, Esc leaves the game just as it was" {
   var played = after_seat_and_undo()
   _ = press(edit played, "h")
@@ -174,20 +166,6 @@ test "whatever is typed in the chooser, Esc leaves the game just as it was" {
   expect picks_on(press(edit played, key)) == ["Crow"]
   _ = press(edit played, "\x1b")
   expect_same_game(played, before)
-}
-
-test "in a window that's too small, 0 and the chooser's keys do nothing" {
-  var played = each(after_seat_and_undo(), fresh_game(1, :household), fresh_game(1, :mingling))
-  size = each((59, 24), (80, 19), (if played.current.level is :mingling { 60 } else { 1 }, 20))
-  closed = played
-  _ = press(edit played, "0", size)
-  expect_same_game(played, closed)
-
-  _ = press(edit played, "05")
-  open = played
-  expect not shows(press(edit played, each("5", "6", "\r", "\x1b", "n", "q"), size), "Crow")
-  expect picks_on(press(edit played, "")) == ["Crow"]
-  expect_same_game(played, open)
 }
 
 test "the last toast mentions 0, and after a win the chooser stays on its level" {

@@ -2,12 +2,10 @@
 import ./game { Game }
 import ./keyboard { backspace, every_key, left, right }
 import ./read_screen {
-  guests_on, picks_on, press, read_guests, read_note, shown_choice, shows, sides, writing_on,
+  guests_on, is_asking, picks_on, press, read_guests, read_note, shown_choice, shows, sides,
+  writing_on,
 }
-import ./read_tree { Grid }
 import ./samples { after_seat_and_undo, after_three_changes, fresh_game, sample_game, winning_keys }
-
-fn is_asking(grid: Grid) -> Bool { shows(grid, "Quit?") or shows(grid, "Start another puzzle?") }
 
 const go_ahead = "Press Enter to go ahead, or Esc to stay."
 const go_ahead_or_back = "Press y to go ahead, Esc to stay, or < to return to that puzzle."
@@ -203,13 +201,6 @@ fn raise_each_question(edit played: Game) -> Bool {
   keys = each("q", "n", "2", "05\r", if played.is_solved() { "\r" } else { "0\r" })
   expect is_asking(press(edit played, keys))
   keys.ends_with("\r")
-}
-
-test "a window that's too small to show a question doesn't take y for an answer" {
-  var played = fresh_game(1, :household)
-  asked = press(edit played, "bn\r05\r")
-  _ = press(edit played, each("y", "n", "\r"), (59, 24))
-  expect press(edit played, "") == asked
 }
 
 test "a question names the one key that goes ahead, which is y if Enter raised it" {

@@ -65,6 +65,10 @@ pub fn read_chart(grid: Grid) -> SeenTree {
 
 pub fn shows(grid: Grid, text: Str) -> Bool { grid.any(row => text_of(row).contains(text)) }
 
+pub fn is_asking(grid: Grid) -> Bool {
+  shows(grid, "Quit?") or shows(grid, "Start another puzzle?")
+}
+
 pub fn words_on(grid: Grid) -> Text { unwrap(grid.map(row => text_of(row))) }
 
 pub fn without_spaces(text: Str) -> Text { text.words().list().join("") }

@@ -94,3 +94,11 @@ pub fn seat_at(edit played: Game, guest: Size, chair: Size) {
   go_to(edit played, chair)
   played.act(:seat(guest))
 }
+
+// Compares the screens now, and those that show the redo, the choice and the next puzzle.
+pub fn expect_same_game(take one: Game, take other: Game) {
+  expect one.has_quit == other.has_quit
+  for keys in ["", "\x1bU", "0", "\x1b1\r"] {
+    expect press(edit one, keys) == press(edit other, keys)
+  }
+}

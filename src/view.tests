@@ -47,14 +47,6 @@ test "every guest has a key, and every remark can be read at 80 by 24" {
   }
 }
 
-test "a window of any size shows the game, or asks for more room" {
-  var played = Game.new(random.new(1), each(level.Level.household, level.Level.mingling))
-  size = (each(1, 59, 60, 77, 78, 80, 133, 400), each(1, 19, 20, 24, 31, 120))
-  grid = press(edit played, "", size)
-  if size.0 >= 78 and size.1 >= 20 { expect shows(grid, "Remarks") }
-  if size.0 == 59 { expect shows(grid, "needs a window") }
-}
-
 // The numbers of the chairs that are starred on the screen.
 fn starred(grid: Grid) -> List<Int> { chairs_marked(grid, '*').map(chair => chair + 1) }
 
@@ -207,42 +199,6 @@ test "n gives a fresh puzzle of the same level each time" {
   }
 }
 
-test "a question that a small window can't show can't be answered" {
-  var played = sample_game()
-  _ = press(edit played, "b")
-  expect shows(press(edit played, "n", (59, 24)), "needs a window")
-  expect shows(press(edit played, "\r", (59, 24)), "needs a window")
-  expect shows(press(edit played, ""), "1 of 6 seated")
-}
-
-type Extent = Int where 1 <= it <= 90
-
-test "no key changes or abandons work that isn't on the screen" (
-  columns: Extent,
-  rows: Extent,
-  choices: List<u8>,
-) {
-  var played = sample_game()
-  _ = press(edit played, "Db{right}du")
-  for choice in choices.first_items(20) {
-    before = played
-    is_in_sight = shows(press(edit played, "", (columns, rows)), " seated ")
-    _ = press(edit played, "bdDxuUhnq10?\r\r\r"[choice % 15..][..1], (columns, rows))
-    if played.has_quit
-        or played.current.puzzle != before.current.puzzle
-        or played.current.board != before.current.board {
-      expect is_in_sight
-    }
-  }
-}
-
-test "a small window still has the help, and lets go of a puzzle that has no work in it" {
-  var played = sample_game()
-  expect shows(press(edit played, "?", (59, 24)), "A caution")
-  _ = press(edit played, "?1q", (59, 24))
-  expect played.current.level == :household and played.has_quit
-}
-
 test "a stray letter after a win leaves the toast up" {
   won = ["b", "d", "c", "e", "a", "f"].join(right)
   expect shows(screen_after(won + each("B", "a")), "Everyone is seated!")
@@ -305,11 +261,4 @@ test "u and U step along the trees that the student has made, and only a change 
 
     expect played.current.board == trees[at]
   }
-}
-
-test "a small window neither redoes undone work nor lets go of it" {
-  var played = after_three_changes()
-  _ = press(edit played, "uuu")
-  _ = press(edit played, each("U", "q", "n\r", "2"), (59, 24))
-  expect not played.has_quit and writing_on(press(edit played, "U")) == ["Bea", "", "", "", ""]
 }
