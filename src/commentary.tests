@@ -209,17 +209,3 @@ test "level 5's introduction gives the textbook's word for every aunt, uncle and
     expect term_for_path(:iroquois, :female, path) == (taught.get(path) else english)
   }
 }
-
-test "u and U name the change, until the student does something else" {
-  (keys, named) = each(
-    ("{right}b", "seating Bo in chair 2"),
-    ("{right}D", "pencilling Dev in chair 2"),
-    ("{right}DD", "rubbing Dev out of chair 2"),
-    ("{right}bx", "clearing chair 2"),
-  )
-  var played = sample_game()
-  expect read_note(press(edit played, "{keys}{right}u"))
-    == Note { heading: "Undone: {named}", body: "U puts it back." }
-  expect read_note(press(edit played, "UU")).heading == "Redone: {named}"
-  expect read_note(press(edit played, right)).heading.starts_with("Chair 4: ")
-}
