@@ -3,11 +3,11 @@ import ./keyboard { right }
 import ./kinship { Pattern }
 import ./level { Level }
 import ./read_hint { true_tie }
-import ./read_meaning { expect_explained, read_meaning, sentences }
+import ./read_meaning { expect_explained }
 import ./read_screen { press, read_chart, read_light, read_note }
 import ./samples { fresh_game, sample_game, sample_party, sample_solution, seat_at }
 import ./student { keys_to_reach, study }
-import ./textbook { paths_called, shortest_path, spell_out, term_for_path }
+import ./textbook { shortest_path, spell_out }
 
 fn current(played: Game) -> Note { note(played, played.message) }
 
@@ -108,12 +108,6 @@ test "a guest is refused just the chairs that the screen rules out, and the reas
   }
 }
 
-test "a level's introduction names the pattern that its family speaks" {
-  var played = fresh_game(0, each(Level.household, Level.hawaiian, Level.sudanese, Level.iroquois))
-  grid = press(edit played, "")
-  expect read_note(grid).body.contains("{read_chart(grid).chairs[0].pattern.title} pattern")
-}
-
 // Wins, and returns the speaker's pattern and the true path, for the remark that the toast is
 // about.
 fn given_away(take played: Game) -> (Pattern, Text) {
@@ -159,53 +153,4 @@ test "a nephew's wife isn't a Hawaiian daughter, and the explanation doesn't say
   body = read_note(press(edit played, "k{right.repeat(7)}p\t")).body
   expect body.ends_with("As seated, Pia is no close kin of Kira's.")
   expect not body.contains("any niece, by blood or marriage")
-}
-
-test "level 5's introduction doesn't leave a mother's sister's husband among the uncles" {
-  var played = fresh_game(0, :iroquois)
-  body = read_note(press(edit played, "")).body
-  expect body.cut_text("The rest are aunts, uncles").0.contains("spouses")
-}
-
-// Reads the words that level 5's introduction gives, by the path to each relative.
-fn words_taught(body: Str) -> Map<Text, Text> {
-  var text = body.trim_prefix("In the Iroquois pattern, ")
-    .trim_suffix("The rest are aunts, uncles and cousins.")
-    .lower_ascii()
-  for joint in [", so ", ", and ", " and "] { text = text.replace(joint, ". ") }
-
-  var taught = Map<Text, Text>(), named = List<Text>()
-  for clause in sentences(text) {
-    if clause == "their children are siblings" {
-      for path in named {
-        taught["{path}S"] = "brother"
-        taught["{path}D"] = "sister"
-      }
-    } else if clause == "their spouses are parents too" {
-      for path in named {
-        if path.ends_with("B") {
-          taught["{path}W"] = "mother"
-        } else {
-          taught["{path}H"] = "father"
-        }
-      }
-    } else {
-      (who, some(term)) = clause.cut_text(" a “") else panic("what does “{clause}” teach?")
-      path = read_meaning("", who.trim_prefix("a ").trim_suffix(" is"))[0]
-      named.push(path[1..])
-      taught[path[1..]] = term.trim_suffix("”")
-    }
-  }
-
-  taught
-}
-
-test "level 5's introduction gives the textbook's word for every aunt, uncle and cousin" {
-  var played = fresh_game(0, :iroquois)
-  taught = words_taught(read_note(press(edit played, "")).body)
-  english = each("aunt", "uncle", "cousin")
-  for marked in paths_called(:eskimo, english) {
-    path = marked[1..]
-    expect term_for_path(:iroquois, :female, path) == (taught.get(path) else english)
-  }
 }

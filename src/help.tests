@@ -1,6 +1,9 @@
+import ./keyboard { page_down }
 import ./read_meaning { read_meaning }
-import ./read_screen { pattern_named }
+import ./read_screen { pattern_named, press, shows }
+import ./samples { sample_game }
 import ./textbook { term_for_path }
+import ./view
 
 // The whole help, from a window that's tall enough for it.
 fn help_lines(columns: Int = 80) -> List<Text> {
@@ -67,4 +70,38 @@ test "the help lists the keys that undo, redo, go back and choose" {
   expect lines_below("Keys").has("x  u  U clear the chair; undo; redo")
   expect lines_below("Keys").any(line => line.starts_with("<       go back to the puzzle"))
   expect lines_below("Keys").has("0       choose which patterns to practise")
+}
+
+// Returns all the text that shows as these keys are typed. Unlike `press`, it uses one session
+// throughout, since that's what remembers how far the help has scrolled.
+fn text_while_scrolling(keys: [Str], size: (Int, Int)) -> Text {
+  var played = sample_game(), session = ui.Session.new(size), seen = ""
+  for key in keys {
+    session.send_keys(key)
+    seen += session
+      .render((edit provider) => with ui.View = edit provider { view.show(edit played) })
+      .text()
+  }
+
+  seen
+}
+
+test "the help opens on the caution, scrolls to the chart, and takes no moves" {
+  var played = sample_game()
+  unopened = press(edit played, "")
+  expect shows(
+    press(edit played, "?"),
+    "These patterns are textbook simplifications of how real people speak.",
+  )
+  expect press(edit played, each("b?", "q")) == unopened
+
+  seen = text_while_scrolling(["?", "b", page_down, page_down, page_down, page_down], (80, 24))
+  expect seen.contains("father's brother             uncle   father    father")
+}
+
+test "in the smallest window, the help scrolls to its end with nothing cut off" {
+  seen = text_while_scrolling(["?"] + List.filled(12, page_down), (60, 20))
+  expect seen.contains("sister's son                 nephew  son       nephew")
+  expect seen.contains("father's sister's daughter   aunt      daughter")
+  expect seen.contains("pass to spouses.") and not seen.contains("…")
 }

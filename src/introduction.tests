@@ -2,7 +2,7 @@ import ./level
 import ./read_meaning { read_meaning, sentences }
 import ./read_screen { press, read_chart, read_note }
 import ./samples { fresh_game }
-import ./textbook { term_for_path }
+import ./textbook { paths_called, term_for_path }
 
 // In the smallest window, the note has to leave the tree and its pattern showing.
 fn shown_for(number: level.Number, pattern: Pattern) -> Note {
@@ -24,6 +24,12 @@ test "a family on its own is introduced by the pattern that it speaks, and by no
 
   expect shown.body.contains("English") or shown.body.contains("familiar") or pattern != :eskimo
   expect shown.body.contains("type a guest's initial") == (number == 1)
+}
+
+test "with no choice, a level's introduction names the pattern that its family speaks" {
+  var played = fresh_game(0, each(Level.household, Level.hawaiian, Level.sudanese, Level.iroquois))
+  grid = press(edit played, "")
+  expect read_note(grid).body.contains("{read_chart(grid).chairs[0].pattern.title} pattern")
 }
 
 test "a Crow or Omaha introduction gives the textbook's words for all four cross cousins" {
@@ -56,4 +62,53 @@ test "a Crow or Omaha introduction gives the textbook's words for all four cross
 test "two families are introduced alike, whatever they speak" {
   wanted = level.numbered(each(6..=8))
   expect note(wanted, each(Pattern.all)) == note(wanted, :eskimo)
+}
+
+test "level 5's introduction doesn't leave a mother's sister's husband among the uncles" {
+  var played = fresh_game(0, :iroquois)
+  body = read_note(press(edit played, "")).body
+  expect body.cut_text("The rest are aunts, uncles").0.contains("spouses")
+}
+
+// Reads the words that level 5's introduction gives, by the path to each relative.
+fn words_taught(body: Str) -> Map<Text, Text> {
+  var text = body.trim_prefix("In the Iroquois pattern, ")
+    .trim_suffix("The rest are aunts, uncles and cousins.")
+    .lower_ascii()
+  for joint in [", so ", ", and ", " and "] { text = text.replace(joint, ". ") }
+
+  var taught = Map<Text, Text>(), named = List<Text>()
+  for clause in sentences(text) {
+    if clause == "their children are siblings" {
+      for path in named {
+        taught["{path}S"] = "brother"
+        taught["{path}D"] = "sister"
+      }
+    } else if clause == "their spouses are parents too" {
+      for path in named {
+        if path.ends_with("B") {
+          taught["{path}W"] = "mother"
+        } else {
+          taught["{path}H"] = "father"
+        }
+      }
+    } else {
+      (who, some(term)) = clause.cut_text(" a “") else panic("what does “{clause}” teach?")
+      path = read_meaning("", who.trim_prefix("a ").trim_suffix(" is"))[0]
+      named.push(path[1..])
+      taught[path[1..]] = term.trim_suffix("”")
+    }
+  }
+
+  taught
+}
+
+test "level 5's introduction gives the textbook's word for every aunt, uncle and cousin" {
+  var played = fresh_game(0, :iroquois)
+  taught = words_taught(read_note(press(edit played, "")).body)
+  english = each("aunt", "uncle", "cousin")
+  for marked in paths_called(:eskimo, english) {
+    path = marked[1..]
+    expect term_for_path(:iroquois, :female, path) == (taught.get(path) else english)
+  }
 }

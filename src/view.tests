@@ -1,7 +1,7 @@
 // What each key does.
 import random
 import ./commentary
-import ./keyboard { backspace, delete, down, left, page_down, right, shift_tab, up }
+import ./keyboard { backspace, delete, down, left, right, shift_tab, up }
 import ./read_screen { bottom_row, press, read_note, shows, without_spaces, words_on }
 import ./read_tree { Grid, text_of }
 import ./samples { fresh_game, sample_game }
@@ -116,37 +116,6 @@ test "no run of keys breaks the screen" (choices: List<u8>) {
     key = if choice >= 160 { right } else { all_keys[choice % all_keys.size..][..1] }
     expect shows(press(edit played, key), "seated")
   }
-}
-
-test "the help opens on the caution, scrolls to the chart, and takes no moves" {
-  expect shows(
-    screen_after("?"),
-    "These patterns are textbook simplifications of how real people speak.",
-  )
-  var played = sample_game(), session = ui.Session.new((80, 24)), seen = ""
-  for key in ["?", "b", page_down, page_down, page_down, page_down] {
-    session.send_keys(key)
-    seen += session
-      .render((edit provider) => with ui.View = edit provider { show(edit played) })
-      .text()
-  }
-
-  expect seen.contains("father's brother             uncle   father    father")
-  expect screen_after("?b?") == screen_after("") and screen_after("?q") == screen_after("")
-}
-
-test "in the smallest window, the help scrolls to its end with nothing cut off" {
-  var played = sample_game(), session = ui.Session.new((60, 20)), seen = ""
-  for key in ["?"] + List.filled(12, page_down) {
-    session.send_keys(key)
-    seen += session
-      .render((edit provider) => with ui.View = edit provider { show(edit played) })
-      .text()
-  }
-
-  expect seen.contains("sister's son                 nephew  son       nephew")
-  expect seen.contains("father's sister's daughter   aunt      daughter")
-  expect seen.contains("pass to spouses.") and not seen.contains("…")
 }
 
 test "the row of keys fits in 80 columns" { expect shows(screen_after(""), "h hint  q quit") }
