@@ -172,7 +172,7 @@ fn fingerprint(number: level.Number) -> Text {
   codec.hex(sha256.sha256(told)).first_bytes(12)
 }
 
-test "each seed gives the puzzles that it always has" {
+test "with no choice, ten seeds give the puzzles that are recorded for them, on every level" {
   set_time_limit(120s)
   expect List.filled_by(8, index => fingerprint(index + 1)) == [
     "5a4514f24061", "4ad36ed18c4e", "1909c0d6ccf2", "d4919f35d1ce",

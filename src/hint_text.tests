@@ -180,7 +180,7 @@ test "each sentence of a hint is true, and each term is explained in its speaker
   expect has_crossed_families == (level.hosts is :two_families)
 }
 
-test "in Crow and Omaha too, each sentence of a hint is true, and hints lead to a win" {
+test "in Crow and Omaha, each sentence of a hint is true, and hints lead to a win" {
   seed = each(0..10)
   var played = fresh_game(
     seed,
@@ -231,7 +231,7 @@ test "a seat that's borne out isn't marked, though another is" {
     == "Hint: {name} belongs in chair {reader.seatings()[0][reader.guest_named(name)] + 1}"
 }
 
-test "a seat that a deduction rules out is still dealt with first" {
+test "a seat that a deduction rules out is dealt with first" {
   var played = level_five_with([("Zoe", 2)])
   expect chairs_marked(press(edit played, "h"), '?') == [1]
   shown = read_note(press(edit played, "h"))

@@ -131,7 +131,7 @@ test "a brother and a sister, and their mother's brother's son" {
   expect said.join(" ") == expected
 }
 
-test "with no choice, none is shown, and the old seatings still win" {
+test "with no choice, none is shown, and seed 1's recorded seatings win" {
   (level, pattern, names) = each(
     (Level.household, Pattern.eskimo, "Bea Emil Walt Ravi Olga"),
     (Level.iroquois, Pattern.iroquois, "Bo Ines Seth Mei Omar Dora Tom Paul Vito Zoe Walt Gus"),

@@ -56,7 +56,7 @@ test "a blank tree asks before it drops the kept puzzle's work, even work that's
   expect writing_on(press(edit played, "\x1b<U")) == ["Bea", "", "", "", ""]
 }
 
-test "Enter after a win asks too, and then the solved puzzle is the one that's kept" {
+test "Enter after a win asks about the kept work, and then the solved puzzle is the one that's kept" {
   var played = fresh_game(1, :household)
   won = press(edit played, "{winning_keys}n<")
   _ = press(edit played, "<t<")

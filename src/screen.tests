@@ -89,7 +89,7 @@ test "the names, the list of guests and each ✓ or ✗ follow the seating, righ
   expect_seating_to_show(fresh_game(seed, each(Level.all)), seed)
 }
 
-test "in Crow and Omaha too, each ✓ or ✗ follows the seating" {
+test "in Crow and Omaha, each ✓ or ✗ follows the seating" {
   seed = each(0..4)
   expect_seating_to_show(
     fresh_game(seed, each(Level.iroquois, Level.in_laws), skewed_picks(seed)),
@@ -221,7 +221,7 @@ test "in the smallest window, a long hint leaves the tree and both sides' patter
   expect played.is_solved()
 }
 
-test "with Crow and Omaha together, a hint still leaves the tree showing, and can all be read" {
+test "with Crow and Omaha together, a hint leaves the tree showing, and can all be read" {
   var played = fresh_game(7, :mingling, [:crow, :omaha])
   expect smallest_window(played) == (60, 20)
   for _ in 0..20 {

@@ -81,7 +81,7 @@ test "the light stays on through u, and a hint puts it out" {
   expect read_note(hinted).heading == "Hint: where can Bea sit? (h for the answer)"
 }
 
-test "h nudges, h again shows the chair, and the student still does the seating" {
+test "h nudges, h again shows the chair, and neither seats anyone" {
   expect shows(screen_after("h"), "where can Cleo sit?") and starred(screen_after("h")) == []
   expect starred(screen_after("hh")) == [3] and shows(screen_after("hh"), "0 of 6 seated")
   expect shows(screen_after("hhc"), "1 of 6 seated") and screen_after("hhh") == screen_after("hh")
@@ -136,7 +136,7 @@ test "a full tree that's wrong says so" {
   expect shows(grid, "there's muttering") and shows(grid, "✗ △Finn: △Dev is my father-in-law")
 }
 
-test "the other arrows move, and Backspace and Delete clear" {
+test "Up, Down and Left move, and Backspace and Delete clear" {
   expect shows(screen_after("{down}\x1b"), "Chair 4:")
   expect shows(screen_after("{down}{up}\x1b"), "Chair 1:")
   expect shows(screen_after("{left}\x1b"), "Chair 6:")
