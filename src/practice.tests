@@ -6,7 +6,6 @@ import ./level { Level }
 import ./read_screen {
   picks_on, press, read_chart, read_guests, read_light, read_note, shown_choice, shows, sides,
 }
-import ./read_tree { text_of }
 import ./samples { after_seat_and_undo, expect_same_game, fresh_game }
 import ./student { Student, chairs_marked, keys_to_reach, study, win_by_hints }
 import ./textbook { shortest_path }
@@ -30,15 +29,6 @@ test "a single pick is always the bride's, and never the groom's" {
   for _ in 0..6 {
     spoken = sides(press(edit played, "n"))
     expect spoken[0] == :crow and spoken[1] != :crow
-  }
-}
-
-test "the choice shows beside a hint or the light, and leaves room for the main keys" {
-  var played = fresh_game(0, :in_laws, [:sudanese, :iroquois])
-  expect text_of(press(edit played, "")[23]).trim().ends_with("Space light  h hint")
-  for keys in ["", "h", "h", " ", "\x1b"] {
-    grid = press(edit played, keys, (60, 20))
-    expect shown_choice(grid) == "Sudanese, Iroquois" and text_of(grid[19]).contains("? help")
   }
 }
 

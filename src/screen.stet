@@ -1,5 +1,6 @@
 // The playing screen. From the top, it has the tree, the guests, the remarks, a note and the keys.
 import extra/tui { Frame, Run, Style }
+import ./bottom_row
 import ./commentary
 import ./diagram { Look, Mark }
 import ./family
@@ -72,7 +73,7 @@ pub fn draw(edit frame: Frame, played: Game) {
   frame.put_frame(0, note_top, Frame.new((frame.columns, frame.rows - note_top)))
   draw_rule(edit frame, note_top, heading)
   put_rows(edit frame, note_top + 1, body)
-  draw_keys(edit frame, played, page_label(page, pages.size))
+  bottom_row.draw(edit frame, played, page, pages.size)
 }
 
 // Shares the spare rows between the tree and the note. It doesn't depend on the note that's
@@ -186,62 +187,6 @@ fn draw_remarks(edit frame: Frame, played: Game, remarks: RemarkList, top: Int, 
   progress = " Level {played.current.level.number()} of {Level.all.size} "
     + "· {seated} of {played.current.board.seats.size} seated "
   frame.put(frame.columns - 2 - tui.display_width(progress), top - 1, progress, Style {})
-}
-
-fn page_label(page: Int, count: Int) -> Text {
-  if count == 1 { return "" }
-  " Page {page + 1} of {count}{if page + 1 < count { ": h for more" } else { "" }} "
-}
-
-// Draws the label and any choice of patterns, and after them, as many of the keys as fit.
-fn draw_keys(edit frame: Frame, played: Game, label: Str) {
-  always: List<(Str, Str)> = [("?", "help")]
-  keys: List<(Str, Str)> = if played.question() is some(departure) {
-    [(if departure.needs_yes() { "y" } else { "Enter" }, "go ahead"), ("Esc", "stay")]
-  } else if played.light is not none {
-    [
-      ("Space", "from here"),
-      (", .", "other terms"),
-      ("/", "reverse"),
-      ("Tab", "remark"),
-      ("Esc", "off"),
-    ]
-  } else if played.is_solved() {
-    [("Enter", "next"), ("Tab", "remark"), ("Space", "light"), ("q", "quit")]
-  } else if not played.current.choice.picks.is_empty() {
-    // The choice takes room, so the keys that are least missed come last.
-    [
-      ("a-z", "seat"),
-      ("Tab", "remark"),
-      ("Space", "light"),
-      ("h", "hint"),
-      ("q", "quit"),
-      ("A-Z", "guess"),
-      ("←↑↓→", "move"),
-    ]
-  } else {
-    [
-      ("←↑↓→", "move"),
-      ("a-z", "seat"),
-      ("A-Z", "guess"),
-      ("Tab", "remark"),
-      ("Space", "light"),
-      ("h", "hint"),
-      ("q", "quit"),
-    ]
-  }
-
-  frame.put(0, frame.rows - 1, label, palette.lit)
-  if not played.current.choice.picks.is_empty() {
-    titles = played.current.choice.picks.map(pattern => pattern.title)
-    frame.append(" Chosen: {titles.join(", ")} ", palette.badge)
-  }
-
-  for (key, use) in always + keys {
-    if frame.write_position().0 + tui.display_width(" {key} {use}") > frame.columns { break }
-    frame.append(" {key}", palette.key)
-    frame.append(" {use} ", palette.faint)
-  }
 }
 
 fn draw_rule(edit frame: Frame, row: Int, heading: Str) {

@@ -118,19 +118,6 @@ test "no run of keys breaks the screen" (choices: List<u8>) {
   }
 }
 
-test "the row of keys fits in 80 columns" { expect shows(screen_after(""), "h hint  q quit") }
-
-test "in the smallest window, the bottom row has the first few keys for what's showing" {
-  var played = fresh_game(1, :household)
-  for (keys, row) in [
-    ("", " ? help  ←↑↓→ move  a-z seat  A-Z guess  Tab remark"),
-    (" ", " ? help  Space from here  , . other terms  / reverse"),
-    ("\x1b05\r", " Chosen: Crow  ? help  a-z seat  Tab remark  Space light"),
-  ] {
-    expect bottom_row(press(edit played, keys, (60, 20))) == row
-  }
-}
-
 test "a full tree that's wrong says so" {
   grid = screen_after(["d", "b", "c", "e", "a", "f"].join(right))
   expect shows(grid, "there's muttering") and shows(grid, "✗ △Finn: △Dev is my father-in-law")
