@@ -5,8 +5,7 @@ import ./hint { Hint }
 import ./party { Party, Remark }
 import ./phrases { Note, as_seated, explain_term, list_chairs }
 
-// This ends the heading of a nudge that has an answer.
-pub const answer_offer = " (h for the answer)"
+const answer_offer = " (h for the answer)"
 
 pub fn nudge(told: Party, given: Hint) -> Note {
   remarks = given.remarks(told).map(index => told.remarks[index])
@@ -38,12 +37,12 @@ pub fn nudge(told: Party, given: Hint) -> Note {
       names = given.doubted.map(guest => told.guests[guest].name).join(" and ")
       "Hint: {names} can't both be in the right chairs"
     }
-    :ruled_out(found) =>
-      "Hint: is {told.guests[found.guest].name} in the right chair?{answer_offer}"
-    :placed(found) => "Hint: where can {told.guests[found.guest].name} sit?{answer_offer}"
+    :ruled_out(found) => "Hint: is {told.guests[found.guest].name} in the right chair?"
+    :placed(found) => "Hint: where can {told.guests[found.guest].name} sit?"
   }
 
-  Note { heading, body: lines.join("\n") }
+  offer = if given.deduction() is none { "" } else { answer_offer }
+  Note { heading, body: lines.join("\n"), offer }
 }
 
 pub fn answer(told: Party, given: Hint) -> Note {

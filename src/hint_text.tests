@@ -18,7 +18,7 @@ fn notes(seats: [Size?]) -> (Note, Note) {
 
 test "the nudge explains the term, and only the answer names the chair" {
   (first, second) = notes([4, none, 2, 1, 3, 5])
-  expect first.heading == "Hint: where can Bo sit? (h for the answer)"
+  expect first.heading == "Hint: where can Bo sit?" and first.offer == " (h for the answer)"
   expect first.body.contains(
     "Ada calls Bo “father”. Iroquois “father” means one's father, father's brother"
   )

@@ -3,7 +3,11 @@ import ./glossary
 import ./party { Party, Remark }
 import ./tree { ChairId }
 
-pub data Note { heading: Text, body: Text }
+pub data Note {
+  heading: Text,
+  body: Text,
+  offer: Text = "",  // What the student can ask for next. It follows the heading on the last page.
+}
 
 pub fn explain_term(told: Party, remark: Remark) -> Text {
   glossary.explain(told.possible_patterns(remark.speaker), remark.term)

@@ -5,7 +5,6 @@ import ./commentary
 import ./diagram { Look, Mark }
 import ./family
 import ./game { Game }
-import ./hint_text
 import ./kinship { Pattern }
 import ./level { Level }
 import ./palette
@@ -199,14 +198,14 @@ data Page { heading: Text, body: List<List<Run>> }
 
 // A hint comes in pages that fit below the families' labels. Any other note has one page.
 fn note_pages(played: Game, columns: Int, rows: Int) -> List<Page> {
-  whole = wrap_note(commentary.note(played, played.message), columns)
+  note = commentary.note(played, played.message)
+  whole = wrap_note(note, columns)
   if not played.is_hinting() { return [whole] }
 
   // The labels, the heading and the keys take a row each.
   page_rows = rows - tree_height(played, columns, rows) - 3
-  early_heading = whole.heading.trim_suffix(hint_text.answer_offer)
-  var pages = whole.body.chunks(page_rows).map(body => Page { heading: early_heading, body })
-  pages[pages.size - 1].heading = whole.heading
+  var pages = whole.body.chunks(page_rows).map(body => Page { heading: whole.heading, body })
+  pages[pages.size - 1].heading += note.offer
   pages
 }
 

@@ -145,7 +145,7 @@ test "every guess on a chair can be read, even when the chair has room for only 
 fn expect_whole_note(played: Game, pages: [Grid]) {
   (said, seen) = (commentary.note(played, played.message), pages.map(page => read_note(page)))
   expect without_spaces(seen[seen.size - 1].heading + seen.map(note => note.body).join(""))
-    == without_spaces(said.heading + said.body)
+    == without_spaces(said.heading + said.offer + said.body)
   for page in pages { expect_whole_tree(played, page) }
 }
 
