@@ -5,6 +5,7 @@ import extra/tui { Event, Key }
 import ./chooser
 import ./game { Action, Chooser, Departure, Game }
 import ./help
+import ./layout
 import ./level
 import ./screen
 
@@ -15,7 +16,7 @@ pub fn show(edit played: Game) {
     if played.has_quit { ui.quit() }
     if played.is_help_open {
       help.show()
-    } else if played.chooser is some(open) and screen.has_room(played, columns, rows) {
+    } else if played.chooser is some(open) and layout.has_room(played, columns, rows) {
       chooser.show(open)
     } else {
       ui.canvas((edit frame) => screen.draw(edit frame, played))
@@ -27,7 +28,7 @@ fn handle_keys(edit played: Game, columns: Int, rows: Int) {
   ui.intercept_keys(event => {
     wanted = action_for_event(played, event, columns, rows)
     if wanted is some(action)
-        and (screen.has_room(played, columns, rows) or is_safe_unseen(played, action)) {
+        and (layout.has_room(played, columns, rows) or is_safe_unseen(played, action)) {
       played.act(action)
     } else {
       played.ignore_key()
@@ -47,7 +48,7 @@ fn action_for_event(played: Game, event: Event, columns: Int, rows: Int) -> Acti
       if played.question() is some(asked) and (unicode.is_letter(typed) or typed.is_digit()) =>
         answer_for(asked, typed)
     :key(:tab, :shift) => :previous_remark
-    :key(:char('h'), :plain) => :hint(screen.page_count(played, columns, rows))
+    :key(:char('h'), :plain) => :hint(layout.page_count(played, columns, rows))
     :key(key, :plain) => action_for(played, key)
     else => none
   }
