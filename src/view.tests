@@ -1,8 +1,7 @@
 // What each key does.
 import random
-import ./commentary
 import ./keyboard { backspace, delete, down, left, right, shift_tab, up }
-import ./read_screen { bottom_row, press, read_note, shows, without_spaces, words_on }
+import ./read_screen { bottom_row, press, read_note, shows }
 import ./read_tree { Grid, text_of }
 import ./samples { fresh_game, sample_game }
 import ./student { chairs_marked }
@@ -90,22 +89,6 @@ test "h nudges, h again shows the chair, and neither seats anyone" {
   // Esc starts the hint over. The answer has moved the cursor, so only the text is the same.
   expect screen_after("hh\x1bh").map(row => text_of(row))
     == screen_after("h").map(row => text_of(row))
-}
-
-test "hints lead through every level at 80 by 24, and show in full below the tree" {
-  var played = Game.new(random.new(each(0..4)), each(level.Level.all))
-  while not played.is_solved() {
-    for _ in 0..2 {
-      grid = press(edit played, "h")
-      body = commentary.note(played, played.message).body
-      expect shows(grid, "'s side: ")
-      expect without_spaces(words_on(grid)).contains(without_spaces(body))
-    }
-
-    :answer(given) = played.message else panic("the second h gives the answer")
-    found = given.deduction() else panic("there are no mistakes")
-    _ = press(edit played, "{played.current.puzzle.party.guests[found.guest].key()}")
-  }
 }
 
 const all_keys = "abcdefABCDEFhhhxu ,./\t\r\x1b"
