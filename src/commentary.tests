@@ -131,7 +131,9 @@ fn given_away(take played: Game) -> (Pattern, Text) {
 }
 
 test "the toast is true" {
-  expect given_away(fresh_game(each(0..4), each(Level.hawaiian, Level.iroquois))).1.size > 1
+  expect given_away(
+    fresh_game(each(0..4), each(Level.family_of_eight, Level.family_of_twelve))
+  ).1.size > 1
 }
 
 test "from level 2 on, the toast gives away a Crow or Omaha cross cousin" {
@@ -147,7 +149,7 @@ test "from level 2 on, the toast gives away a Crow or Omaha cross cousin" {
 }
 
 test "a nephew's wife isn't a Hawaiian daughter, and the explanation doesn't say that she is" {
-  var played = fresh_game(29, :hawaiian)
+  var played = fresh_game(29, :family_of_eight)
 
   // Kira, in chair 1, is the groom's aunt, and calls Pia “daughter”. Chair 8 is the bride's.
   body = read_note(press(edit played, "k{right.repeat(7)}p\t")).body

@@ -250,6 +250,6 @@ fn missing_skewed_remarks(
       drawn.chairs[from].pattern == pattern and drawn.is_skewed(from, to)
     })
 
-    max(level.min_skewed_remarks(wanted) - made, 0)
+    max(wanted.min_skewed_remarks - made, 0)
   })
 }

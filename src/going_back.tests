@@ -19,7 +19,7 @@ fn above_note(grid: Grid) -> Grid {
 }
 
 test "< says so if no puzzle has been left, and then swaps the two" {
-  var played = fresh_game(1, :iroquois)
+  var played = fresh_game(1, :family_of_twelve)
   first = press(edit played, "")
   refused = press(edit played, "<")
   expect read_note(refused).heading == "Nothing to go back to"
@@ -97,7 +97,7 @@ test "Enter after the last level gives another like it, and < brings back the to
 }
 
 test "the chosen remark comes back, but a light or a hint doesn't" {
-  var played = fresh_game(1, :iroquois)
+  var played = fresh_game(1, :family_of_twelve)
   unlit = press(edit played, "\t\t")
   expect chairs_marked(press(edit played, " "), '@') == [0]
   back = press(edit played, "3<")
@@ -122,7 +122,7 @@ test "< does nothing in the help or the chooser" {
 }
 
 test "a puzzle comes back with its own choice of patterns, and n goes on in that" {
-  var played = fresh_game(1, :hawaiian)
+  var played = fresh_game(1, :family_of_eight)
   _ = press(edit played, "05\r")
   for (keys, is_crow) in [("<", false), ("<", true), ("<n", false), ("05\r<<n", true)] {
     grid = press(edit played, keys)
@@ -132,7 +132,7 @@ test "a puzzle comes back with its own choice of patterns, and n goes on in that
 }
 
 test "typing a chair's number, or a digit again, keeps the puzzle that was being studied" {
-  var played = fresh_game(1, :iroquois)
+  var played = fresh_game(1, :family_of_twelve)
   studied = press(edit played, "")
   keys = each("12", "333")
   typed = press(edit played, keys)
@@ -146,7 +146,7 @@ test "typing a chair's number, or a digit again, keeps the puzzle that was being
 
 test "a key between two digits, or n twice, keeps the puzzle in between" {
   (level, keys, guests) = each(
-    (Level.iroquois, "1{right}2<", "Amir Cal Eve Finn Olga"),
+    (Level.family_of_twelve, "1{right}2<", "Amir Cal Eve Finn Olga"),
     (Level.household, "nn<", "Dora Emil Mei Omar Tom"),
   )
   var played = fresh_game(1, level)

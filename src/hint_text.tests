@@ -184,7 +184,7 @@ test "in Crow and Omaha, each sentence of a hint is true, and hints lead to a wi
   seed = each(0..10)
   var played = fresh_game(
     seed,
-    each(Level.cousins, Level.iroquois, Level.in_laws, Level.mingling),
+    each(Level.cousins, Level.family_of_twelve, Level.in_laws, Level.mingling),
     skewed_picks(seed),
   )
   reader = study(edit played)
@@ -193,7 +193,7 @@ test "in Crow and Omaha, each sentence of a hint is true, and hints lead to a wi
 
 // Seats guests in this order on level 5, seed 1, by their names and their chairs' numbers.
 fn level_five_with(seated: [(Str, Size)]) -> Game {
-  var played = fresh_game(1, :iroquois)
+  var played = fresh_game(1, :family_of_twelve)
   reader = study(edit played)
   for (name, number) in seated {
     _ = reader.seat(edit played, reader.guest_named(name), number - 1)

@@ -27,7 +27,10 @@ test "a family on its own is introduced by the pattern that it speaks, and by no
 }
 
 test "with no choice, a level's introduction names the pattern that its family speaks" {
-  var played = fresh_game(0, each(Level.household, Level.hawaiian, Level.sudanese, Level.iroquois))
+  var played = fresh_game(
+    0,
+    each(Level.household, Level.family_of_eight, Level.family_of_ten, Level.family_of_twelve),
+  )
   grid = press(edit played, "")
   expect read_note(grid).body.contains("{read_chart(grid).chairs[0].pattern.title} pattern")
 }
@@ -65,7 +68,7 @@ test "two families are introduced alike, whatever they speak" {
 }
 
 test "level 5's introduction doesn't leave a mother's sister's husband among the uncles" {
-  var played = fresh_game(0, :iroquois)
+  var played = fresh_game(0, :family_of_twelve)
   body = read_note(press(edit played, "")).body
   expect body.cut_text("The rest are aunts, uncles").0.contains("spouses")
 }
@@ -104,7 +107,7 @@ fn words_taught(body: Str) -> Map<Text, Text> {
 }
 
 test "level 5's introduction gives the textbook's word for every aunt, uncle and cousin" {
-  var played = fresh_game(0, :iroquois)
+  var played = fresh_game(0, :family_of_twelve)
   taught = words_taught(read_note(press(edit played, "")).body)
   english = each("aunt", "uncle", "cousin")
   for marked in paths_called(:eskimo, english) {

@@ -77,7 +77,7 @@ fn relative_of(reader: Student, chair: Size, paths: [Str]) -> Size? {
 }
 
 test "on Crow level 5, a bride's father's sister's son is her father, and she is his daughter" {
-  (found, reader, pair) = game_with(:iroquois, :crow, (seen, tie) => {
+  (found, reader, pair) = game_with(:family_of_twelve, :crow, (seen, tie) => {
     tie.path == "FZS"
       and seen.chairs[tie.from].sex is :female
       and relative_of(seen, tie.from, ["H", "W"]) is not none
@@ -93,7 +93,7 @@ test "on Crow level 5, a bride's father's sister's son is her father, and she is
 }
 
 test "an Omaha mother's brother's daughter is a mother to the newlywed, and nothing to their partner" {
-  (found, reader, pair) = game_with(:sudanese, :omaha, (seen, tie) => {
+  (found, reader, pair) = game_with(:family_of_ten, :omaha, (seen, tie) => {
     tie.path == "MBD" and relative_of(seen, tie.from, ["H", "W"]) is not none
   })
 
@@ -107,7 +107,7 @@ test "an Omaha mother's brother's daughter is a mother to the newlywed, and noth
 test "a brother and a sister, and their mother's brother's son" {
   (pattern, expected) =
     each((Pattern.crow, "son nephew father aunt"), (Pattern.omaha, "uncle uncle nephew niece"))
-  (found, reader, pair) = game_with(:iroquois, pattern, (seen, tie) => {
+  (found, reader, pair) = game_with(:family_of_twelve, pattern, (seen, tie) => {
     tie.path == "MBS"
       and seen.chairs[tie.from].sex is :male
       and relative_of(seen, tie.from, ["Z"]) is not none
@@ -124,7 +124,11 @@ test "a brother and a sister, and their mother's brother's son" {
 test "with no choice, none is shown, and seed 1's recorded seatings win" {
   (level, pattern, names) = each(
     (Level.household, Pattern.eskimo, "Bea Emil Walt Ravi Olga"),
-    (Level.iroquois, Pattern.iroquois, "Bo Ines Seth Mei Omar Dora Tom Paul Vito Zoe Walt Gus"),
+    (
+      Level.family_of_twelve,
+      Pattern.iroquois,
+      "Bo Ines Seth Mei Omar Dora Tom Paul Vito Zoe Walt Gus",
+    ),
   )
   var played = fresh_game(1, level)
   grid =

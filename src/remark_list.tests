@@ -27,7 +27,7 @@ fn expect_whole(reader: Student, shown: [SeenRemark]) {
 
 // Only Sudanese terms are long enough to wrap, and then only in the narrowest pair of columns.
 test "at any height, the list draws whole remarks, all that it says, and the chosen one if it fits" {
-  var played = fresh_game(each(0..3), each(Level.sudanese, Level.in_laws), [:sudanese])
+  var played = fresh_game(each(0..3), each(Level.family_of_ten, Level.in_laws), [:sudanese])
   (reader, width) = (study(edit played, (132, 43)), each(59, 78, 79, 90))
   for _ in reader.clues {
     list = RemarkList.new(played, width)

@@ -46,7 +46,9 @@ pub fn sample_puzzle() -> Puzzle {
   Puzzle.of(sample_party()) else panic("the sample has one seating")
 }
 
-pub fn sample_game() -> Game { Game.playing(sample_puzzle(), :iroquois, random.new(1)) }
+pub fn sample_game() -> Game {
+  Game.playing(sample_puzzle(), :family_of_twelve, random.new(1))
+}
 
 pub fn fresh_game(seed: Int, level: Level, picks: [Pattern] = []) -> Game {
   Game.new(random.new(seed), level, choice_of(picks))

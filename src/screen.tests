@@ -88,7 +88,7 @@ test "the names, the list of guests and each ✓ or ✗ follow the seating, righ
 test "in Crow and Omaha, each ✓ or ✗ follows the seating" {
   seed = each(0..4)
   expect_seating_to_show(
-    fresh_game(seed, each(Level.iroquois, Level.in_laws), skewed_picks(seed)),
+    fresh_game(seed, each(Level.family_of_twelve, Level.in_laws), skewed_picks(seed)),
     seed,
   )
 }
