@@ -42,6 +42,9 @@ const climb_patterns: List<Pattern> = [:eskimo, :hawaiian, :iroquois, :sudanese]
 // Thirteen chairs side by side is what a terminal of 80 columns can show.
 const max_tree_column = 24
 
+// A newlywed and both of their parents always come. A family's other relatives are drawn at random.
+const core_family_size = 3
+
 // If this many remarks for each guest don't settle the seating, it's quicker to try another tree.
 const max_remarks_per_guest = 4
 
@@ -64,7 +67,9 @@ pub fn generate(edit rng: Rng, wanted: Level, chosen: Choice = choice.usual_clim
   }
 }
 
-// Returns the bride's family's pattern and the groom's. A family on its own speaks the first.
+// Returns the bride's family's pattern and the groom's. A family on its own speaks the first, and
+// has no use for the second. The draws are made for it anyway, since skipping one would shift every
+// random number after it, and so change the puzzles that a seed gives.
 fn patterns_for(edit rng: Rng, wanted: Level, chosen: Choice) -> (Pattern, Pattern) {
   match chosen.picks {
     [first, second] => (first, second)
@@ -82,12 +87,14 @@ fn patterns_for(edit rng: Rng, wanted: Level, chosen: Choice) -> (Pattern, Patte
 fn random_tree(edit rng: Rng, wanted: Level, first: Pattern, second: Pattern) -> Tree {
   if wanted.hosts is :one_family(_, reach) {
     newlywed = Sex.all[rng.below(2)]
-    return family.one_family_tree(
-      Family.random(edit rng, newlywed, first, reach, wanted.guest_count - 4)
-    )
+
+    // One more guest isn't a relative: the newlywed's partner, who comes alone.
+    relative_count = wanted.guest_count - core_family_size - 1
+    return family.one_family_tree(Family.random(edit rng, newlywed, first, reach, relative_count))
   }
 
-  relative_count = wanted.guest_count / 2 - 3
+  // Each family brings half of the guests.
+  relative_count = wanted.guest_count / 2 - core_family_size
   left = Family.random(edit rng, :female, first, :one_wing, relative_count)
   right = Family.random(edit rng, :male, second, :one_wing, relative_count)
   family.two_family_tree(left, right)
@@ -124,21 +131,26 @@ fn true_remarks(edit rng: Rng, drawn: Tree, seating: [ChairId]) -> List<Remark> 
   for speaker, from in seating {
     for subject, to in seating {
       term = drawn.term(from, to) else continue
-      spread = if drawn.is_skewed(from, to) {
-        50
-      } else if is_misleading(drawn, from, to) {
-        200
-      } else if is_collateral(drawn, from, to) {
-        400
-      } else {
-        1000
-      }
-
-      ranked.push((rng.below(spread), Remark { speaker, subject, term }))
+      ranked.push((rng.below(rank_spread(drawn, from, to)), Remark { speaker, subject, term }))
     }
   }
 
   ranked.sorted_by(((rank, _)) => rank).map(((_, remark)) => remark)
+}
+
+// A remark's rank is drawn from below this number, and low ranks are used first. So the more that a
+// remark teaches about its pattern, the earlier it tends to come, though any remark can be first.
+// It's the ratios that favor a remark, but changing a number at all changes a seed's puzzles.
+fn rank_spread(drawn: Tree, from: ChairId, to: ChairId) -> Int {
+  if drawn.is_skewed(from, to) {
+    50  // A Crow or Omaha cross cousin, whom the level may need a remark about.
+  } else if is_misleading(drawn, from, to) {
+    200  // Such as "father" for an uncle.
+  } else if is_collateral(drawn, from, to) {
+    400  // Any other aunt, uncle, cousin, niece or nephew.
+  } else {
+    1000  // Close kin and in-laws, on whom the patterns agree.
+  }
 }
 
 // Aunts, uncles, cousins, nieces and nephews are where the patterns differ.
