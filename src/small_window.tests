@@ -2,14 +2,14 @@
 import random
 import ./game { Game }
 import ./keyboard { right }
+import ./level { Level }
 import ./read_screen { guests_on, is_asking, picks_on, press, shows, words_on, writing_on }
 import ./samples {
   after_seat_and_undo, after_three_changes, expect_same_game, fresh_game, sample_game, winning_keys,
 }
-import ./level
 
 test "a window of any size shows the game, or asks for more room" {
-  var played = Game.new(random.new(1), each(level.Level.household, level.Level.mingling))
+  var played = Game.new(random.new(1), each(Level.household, Level.mingling))
   size = (each(1, 59, 60, 77, 78, 80, 133, 400), each(1, 19, 20, 24, 31, 120))
   grid = press(edit played, "", size)
   if size.0 >= 78 and size.1 >= 20 { expect shows(grid, "Remarks") }

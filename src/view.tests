@@ -3,7 +3,7 @@ import random
 import ./keyboard { backspace, delete, down, left, right, shift_tab, up }
 import ./read_screen { bottom_row, press, read_note, shows }
 import ./read_tree { Grid, text_of }
-import ./samples { fresh_game, sample_game }
+import ./samples { fresh_game, sample_game, winning_keys }
 import ./student { chairs_marked }
 
 fn screen_after(keys: Str) -> Grid {
@@ -33,6 +33,16 @@ test "a whole game, from the keyboard" {
   keys = ["b", "d", "c", "e", "a", "f"].join(right)
   expect shows(screen_after(keys), "Everyone is seated!")
   expect shows(screen_after("{keys}\r"), "Level 6 of 8")
+}
+
+const readme: Str = embed "../README.md"
+
+test "the README's first puzzle shows and plays as it says" {
+  var played = fresh_game(1, :household)
+  picture = press(edit played, "").map(row => "{text_of(row).trim_end()}").join("\n")
+  expect readme.contains("```\n{picture}\n```")
+  expect readme.contains("Type `b`, Right, `e`, Right, `w`, Right, `r`, Right and `o`.")
+  expect shows(press(edit played, winning_keys), "Everyone is seated!")
 }
 
 test "every guest has a key, and every remark can be read at 80 by 24" {
